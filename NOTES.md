@@ -1,0 +1,19 @@
+# Notes
+
+## Open questions about the spec
+- **How many is "a few" sensors?** Each wheel has seven. Fewer could tell the positions apart, but
+  then one speck of dirt could turn a digit into another valid digit, and nothing would show it.
+- **How far apart are "distant" readings?** More than one count of the lowest wheel, going round the
+  register, so 999 and 000 are neighbors.
+- **Is a lower reading a rollover, or a meter that ran backward?** The wheels can't say. It's taken
+  as a rollover if that means no more water than the caller's limit, which is half a turn of the
+  register unless they give one.
+
+## Rules that must always hold
+1. With healthy sensors, my meter reads as the value just before or just after where its wheels
+   stand, even in the middle of a carry across all of them.
+2. If distant readings fit equally well, I'm billed for none of them.
+3. One bad sensor never puts my reading off by more than one count.
+4. When my meter rolls over from all nines, I'm billed for exactly the water that passed.
+5. I'm never billed twice for the same water, or for a whole turn because a wheel stood on an edge.
+6. A read takes one brief burst of power, and leaves the lamps and the power off however it ends.

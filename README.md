@@ -1,0 +1,3 @@
+# meterwheels
+
+A driver that reads a water meter's number wheels through their slotted disks.
