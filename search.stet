@@ -1,0 +1,157 @@
+// Finds the combinations of wheel positions that the gears allow and that contradict the fewest
+// sensors, by dynamic programming.
+//
+// A wheel's position only limits the next wheel up. So one pass down from the top works out the
+// least that each position costs together with the wheels above it. A pass back up then follows
+// every choice that meets that cost, since a tie matters as much as the best answer does.
+
+import arrays
+import masks
+import ./disk { Tracks, Wheel, max_wheels, sectors_per_digit, sensors_per_wheel, slots }
+import ./gears { Offset, Position, full_turn, reach_above, sector_at }
+import ./sensing { View }
+
+// What the best combinations have in common. In the two sets, bit 7 * w + s is wheel w's sensor s.
+pub data Fit {
+  value: Int? = none,     // This is none if their values are distant.
+  ever_open: u64 = 0,     // The sensors that face a slot in any of them.
+  ever_blocked: u64 = 0,  // The sensors that face solid disk in any of them.
+}
+
+// Positions and offsets start at -4, so each is stored this far along its row or its set of bits.
+const bias = 4
+
+// A row has all 45 positions, and is padded to a whole number of vectors.
+const row_size = 64
+const slots_by_position: [Tracks; row_size] = arrays.filled_by(i => slots[(i + 40 - bias) % 40])
+
+// The positions in which a wheel doesn't lock the one above.
+const carrying: [Position; 10] = [-4, -3, -2, -1, 0, 36, 37, 38, 39, 40]
+
+// Digit 0's position at the lowest offset, then digit 1's, and so on, as a set of bits.
+const every_digit: u64 = 0x11_1111_1111
+
+// The fewest sensors that are contradicted on one wheel and all those above it.
+data Costs {
+  by_position: [u8; row_size] = [0; row_size],
+  by_offset: [u8; 16] = [0; 16],  // With the best digit for that offset.
+}
+
+// The least cost of this wheel and those above it, when the wheel below is at the given position.
+inline fn Costs.above(self, position: Position) -> u8 {
+  reach = reach_above(position)
+  middle = min(reach.low + 1, reach.high)
+  min(@by_offset[reach.low + bias], min(@by_offset[middle + bias], @by_offset[reach.high + bias]))
+}
+
+// The positions that have exactly this cost, as a set of bits.
+inline fn Costs.positions_at(self, cost: u8) -> u64 {
+  masks.bitmask_x64(i => @by_position[i] == cost)
+}
+
+inline fn costs_of(view: View, next: Costs) -> Costs {
+  var above = [next.by_offset[bias]; row_size]
+  for position in carrying { above[position + bias] = next.above(position) }
+
+  var costs = Costs { by_offset: [255; 16] }
+  clear = view.open | view.blocked
+  for i in 0..row_size {
+    contradicted = (slots_by_position[i] ^ view.open) & clear
+    costs.by_position[i] = above[i] + u8(contradicted.count_ones())
+  }
+
+  for digit in 0..10 {
+    for i in 0..16 {
+      costs.by_offset[i] = min(costs.by_offset[i], costs.by_position[digit * sectors_per_digit + i])
+    }
+  }
+
+  costs
+}
+
+// Calls visit with each position in a set of bits.
+inline fn each_position(positions: u64, visit: fn(Position)) {
+  var left = positions
+  while left != 0 {
+    visit(masks.first_set_bit(left) - bias)
+    left = masks.clear_first_set_bit(left)
+  }
+}
+
+inline fn Fit.include(edit self, wheel: Wheel, positions: u64) {
+  each_position(positions, position => {
+    open = u64(slots_by_position[position + bias])
+    @ever_open |= open << (wheel * sensors_per_wheel)
+    @ever_blocked |= (open ^ 0x7f) << (wheel * sensors_per_wheel)
+  })
+}
+
+// Follows the best combinations up from some positions of the lowest wheel, all on one digit, and
+// includes them in the fit. Returns what their other wheels add to the value, or none if they
+// disagree, which they can only do by ten or more.
+inline fn Fit.follow(edit self, table: [Costs], lowest: u64) -> Int? {
+  var positions = lowest, value = 0, is_tied = false
+  @include(0, positions)
+  for wheel in 1..table.size {
+    costs = table[wheel]
+    var next: u64 = 0, digits: u64 = 0
+    each_position(positions, below => {
+      reach = reach_above(below)
+      cheapest = costs.positions_at(costs.above(below))
+      for offset in reach.low..=reach.high {
+        found = (cheapest >> (offset + bias)) & every_digit
+        digits |= found
+        next |= found << (offset + bias)
+      }
+    })
+
+    positions = next
+    @include(wheel, positions)
+    is_tied = is_tied or not digits.is_power_of_two()
+    value += digits.trailing_zeros() / sectors_per_digit * full_turn(wheel)
+  }
+
+  if is_tied { none } else { value }
+}
+
+// Returns the earlier of two neighboring values, or the only one, or none if any two are distant.
+fn agreed_value(values: [Int], turn: Int) -> Int? {
+  for value in values {
+    next = if value == turn - 1 { 0 } else { value + 1 }
+    if values.all(other => other == value or other == next) { return value }
+  }
+
+  none
+}
+
+// The views are of each wheel in turn, from the lowest.
+pub simd fn best_fit(views: [View]) -> Fit {
+  require 1 <= views.size <= max_wheels
+
+  // The entry after the top wheel stays at zero, since there's nothing there to contradict.
+  var table = [Costs {}; max_wheels + 1]
+  for wheel in reverse 0..views.size { table[wheel] = costs_of(views[wheel], table[wheel + 1]) }
+
+  // The lowest wheel sets the reading, so it's only ever at one of a digit's own four offsets.
+  var least: u8 = 255
+  for offset in 0..sectors_per_digit { least = min(least, table[0].by_offset[offset + bias]) }
+  cheapest = table[0].positions_at(least)
+
+  var fit = Fit {}, values = [0; 10], count = 0, is_tied = false
+  for digit in 0..10 {
+    lowest = cheapest & (u64(0b1111) << (digit * sectors_per_digit + bias))
+    if lowest == 0 { continue }
+    if fit.follow(table[..views.size], lowest) is some(upper) {
+      values[count] = upper + digit
+      count += 1
+    } else {
+      is_tied = true
+    }
+  }
+
+  if not is_tied {
+    fit.value = agreed_value(values[..count], full_turn(views.size))
+  }
+
+  fit
+}
