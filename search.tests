@@ -1,3 +1,6 @@
+import random
+import ./plain { plain_fit }
+
 // A wheel whose sensors clearly show one sector.
 fn showing(sector: Int) -> View { View { open: slots[sector], blocked: slots[sector] ^ 0x7f } }
 
@@ -42,4 +45,44 @@ test "the fit says which sensors the best combinations leave open" {
   fit = best_fit([either(1, 2), showing(4)])
   expect fit.ever_open == 0b1100010_1100111
   expect fit.ever_blocked == 0b0011101_1011000
+}
+
+test "it agrees with the plain version on everything that one wheel can show" {
+  for open in 0..128 {
+    for blocked in 0..128 {
+      if (open & blocked) != 0 { continue }
+      views = [View { open: u8(open), blocked: u8(blocked) }]
+      expect best_fit(views) == plain_fit(views)
+    }
+  }
+}
+
+test "it agrees with the plain version on noise" (seed: u32) {
+  var rng = random.new(seed)
+  views = List.filled_by(rng.between(2, 4), _ => {
+    open = u8(rng.below(128))
+    clear = u8(rng.below(128) | rng.below(128) | rng.below(128))
+    View { open: open & clear, blocked: ~open & clear }
+  })
+
+  expect best_fit(views) == plain_fit(views)
+}
+
+// Each wheel tends to be about where a carry would put it, which noise would seldom try.
+test "it agrees with the plain version on damaged carries of any length" (seed: u32) {
+  var rng = random.new(seed), views = List<View>(), sector = rng.between(35, 41)
+  for _ in 0..rng.between(2, max_wheels) {
+    shown = if rng.chance(0.15) { sector + 4 * rng.below(10) } else { sector }
+    views.push(either(shown % 40, (shown + rng.below(2)) % 40))
+    sector = (sector + rng.between(-1, 1)).clamp(36, 40)
+  }
+
+  for _ in 0..rng.below(3) {
+    edit view = views[rng.below(views.size)]
+    track = u8(1) << rng.below(sensors_per_wheel)
+    view.open ^= track
+    view.blocked = (view.blocked ^ track) & ~view.open
+  }
+
+  expect best_fit(views) == plain_fit(views)
 }
