@@ -1,0 +1,35 @@
+// The sensors that a technician should look at.
+
+import ./disk { Sensor, Wheel, max_wheels, sensors_per_wheel }
+
+pub type Suspects { bits: u64 }
+
+pub Suspects is Equal
+
+// Bit 7 * w + s is wheel w's sensor s.
+pub fn from_bits(bits: u64) -> Suspects { Suspects { bits } }
+
+pub fn Suspects.is_empty(self) -> Bool { @bits == 0 }
+
+pub fn Suspects.has(self, wheel: Wheel, sensor: Sensor) -> Bool {
+  ((@bits >> (wheel * sensors_per_wheel + sensor)) & 1) == 1
+}
+
+// Each suspect's wheel and sensor, from the lowest wheel up.
+pub fn Suspects.list(self) -> List<(Int, Int)> {
+  var found = List<(Int, Int)>()
+  for wheel in 0..max_wheels {
+    for sensor in 0..sensors_per_wheel {
+      if @has(wheel, sensor) { found.push((wheel, sensor)) }
+    }
+  }
+
+  found
+}
+
+pub Suspects is Shown {
+  fn text(self) -> Text {
+    if @is_empty() { return "none" }
+    @list().map(((wheel, sensor)) => "wheel {wheel} sensor {sensor}").join(", ")
+  }
+}
