@@ -11,13 +11,14 @@ pub data Reading { value: Int, suspects: Suspects }
 // A refusal has no value in it, so there's nothing to bill by mistake.
 pub data Refusal { reason: Reason, suspects: Suspects }
 
-pub type Reason = ambiguous | unreadable(Wheel)
+pub type Reason = ambiguous | unreadable(Wheel) | no_sample(Wheel)
 
 pub Refusal is Shown {
   fn text(self) -> Text {
     why = match @reason {
       :ambiguous => "distant readings fit equally well"
       :unreadable(wheel) => "wheel {wheel} shows no pattern"
+      :no_sample(wheel) => "wheel {wheel} couldn't be sampled"
     }
 
     "{why} (suspects: {@suspects})"
@@ -39,8 +40,7 @@ pub fn decode(exposures: [Exposure], thresholds: Thresholds = Thresholds {}) -> 
   // wheel whose lamps had all died could pass for the sector with the fewest slots.
   if views[..exposures.size].find_where(view => view.open == 0 or view.blocked == 0)
       is some(wheel) {
-    whole_wheel = u64(0x7f) << (wheel * sensors_per_wheel)
-    fail Refusal { reason: :unreadable(wheel), suspects: from_bits(seen.faulty | whole_wheel) }
+    fail Refusal { reason: :unreadable(wheel), suspects: from_bits(seen.faulty).with_wheel(wheel) }
   }
 
   fit = best_fit(views[..exposures.size])

@@ -49,7 +49,7 @@ fn judge(dark_before: u16, lit: u16, dark_after: u16, thresholds: Thresholds) ->
   if lit - darkest <= thresholds.blocked { :blocked } else { :half_lit }
 }
 
-pub fn Exposure.view(self, thresholds: Thresholds) -> View {
+internal fn Exposure.view(self, thresholds: Thresholds) -> View {
   var view = View {}
   for sensor in 0..sensors_per_wheel {
     track = u8(1) << sensor

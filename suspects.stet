@@ -9,6 +9,11 @@ pub Suspects is Equal
 // Bit 7 * w + s is wheel w's sensor s.
 pub fn from_bits(bits: u64) -> Suspects { Suspects { bits } }
 
+// These suspects, and all of one wheel's sensors.
+internal fn Suspects.with_wheel(self, wheel: Wheel) -> Suspects {
+  Suspects { bits: @bits | (u64(0x7f) << (wheel * sensors_per_wheel)) }
+}
+
 pub fn Suspects.is_empty(self) -> Bool { @bits == 0 }
 
 pub fn Suspects.has(self, wheel: Wheel, sensor: Sensor) -> Bool {

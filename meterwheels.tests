@@ -1,0 +1,73 @@
+import arrays
+import random
+
+// A meter at rest on 42, which notes what's done to it. One of its samples can be made to fail.
+type Bench { steps: List<Text> = [], is_lit: Bool = false, samples: Int = 0, failing: Int = -1 }
+
+Bench is Optics {
+  fn power_on(edit self) { @steps.push("on") }
+  fn power_off(edit self) { @steps.push("off") }
+
+  fn lamps_on(edit self, wheel: Wheel) {
+    @is_lit = true
+    @steps.push("light {wheel}")
+  }
+
+  fn lamps_off(edit self, wheel: Wheel) {
+    @is_lit = false
+    @steps.push("darken {wheel}")
+  }
+
+  fn sample(edit self, wheel: Wheel) -> Levels? {
+    @steps.push("sample {wheel}")
+    @samples += 1
+    if @samples == @failing { return none }
+    tracks = if @is_lit { disk.slots[4 * [2, 4][wheel]] } else { 0 }
+    arrays.filled_by(sensor => if (tracks >> sensor) % 2 == 1 { 2100 } else { 100 })
+  }
+}
+
+test "each wheel is sampled dark, lit and dark, in one burst" with Optics = Bench {} {
+  expect read(2).value == 42
+  expect Optics.steps == [
+    "on",
+    "sample 0", "light 0", "sample 0", "darken 0", "sample 0",
+    "sample 1", "light 1", "sample 1", "darken 1", "sample 1",
+    "off",
+  ]
+}
+
+test "a sample that fails ends the burst, with everything off" with Optics = Bench {} {
+  Optics.failing = each(1..=6)
+  wheel = (Optics.failing - 1) / 3
+  its_sensors = suspects.from_bits(0x7f << (7 * wheel))
+  expect read(2) fails Refusal { reason: :no_sample(wheel), suspects: its_sensors }
+  expect Optics.samples == Optics.failing and not Optics.is_lit and Optics.steps.last() == "off"
+}
+
+test "the caller's thresholds are used" with Optics = Bench {} {
+  expect read(2, Thresholds { open: 2001 }) fails Refusal { reason: :unreadable(0), .. }
+}
+
+// Mostly usual levels, since arbitrary ones would almost never get as far as a reading.
+fn scrambled(edit rng: random.Rng, usual: [u16]) -> Levels {
+  arrays.filled_by(_ => {
+    if rng.chance(0.03) { u16(rng.below(65_536)) } else { usual[rng.below(usual.size)] }
+  })
+}
+
+test "any levels give a value on the register, or a refusal that names a suspect" (seed: u32) {
+  var rng = random.new(seed)
+  exposures = List.filled_by(rng.between(1, 9), _ => Exposure {
+    dark_before: scrambled(edit rng, [100]),
+    lit: scrambled(edit rng, [100, 100, 100, 1100, 2100, 2100, 2100]),
+    dark_after: scrambled(edit rng, [100]),
+  })
+
+  reading = decode(exposures) catch refusal {
+    expect not refusal.suspects.is_empty()
+    return
+  }
+
+  expect 0 <= reading.value < 10.pow(exposures.size)
+}
