@@ -1,0 +1,33 @@
+import ./meterwheels { Refusal, read }
+
+fn Meter.angles(self) -> List<Int> { List.filled_by(@wheels, wheel => @angle(wheel) % 1000) }
+
+test "a wheel moves only while those below it all go from 9 to 0" {
+  expect Meter(4, 2989_50).angles() == [950, 850, 900, 200]
+  expect Meter(4, 2999_50).angles() == [950, 950, 950, 250]
+  expect Meter(4, 2997_50).angles() == [750, 900, 900, 200]
+}
+
+test "play adds up along a carry" {
+  var meter = Meter(4, 3000_00)
+  meter.play = [-20; 9]
+  expect meter.angles() == [0, 980, 960, 240]
+}
+
+test "the edge of a slot lets part of a beam through" {
+  expect List.filled_by(6, i => light_through(10 + i, 5)) == [0, 400, 800, 1200, 1600, 2000]
+}
+
+test "the driver reads it in daylight" with Optics = Meter(6, 123_456_00) {
+  Optics.stray_light = 2500
+  expect read(6).value == 123_456
+}
+
+test "the driver refuses it in full sun" with Optics = Meter(6, 123_456_00) {
+  Optics.stray_light = 3000
+  expect read(6) fails Refusal { reason: :unreadable(0), .. }
+}
+
+test "a wheel that isn't there gives no sample" with Optics = Meter(4, 0) {
+  expect read(5) fails Refusal { reason: :no_sample(4), .. }
+}
