@@ -8,6 +8,7 @@ import ./decoder
 import ./disk
 import ./sensing
 import ./suspects
+import ./tally
 
 pub type WheelCount = disk.WheelCount
 pub type Wheel = disk.Wheel
@@ -18,6 +19,8 @@ pub type Reading = decoder.Reading
 pub type Refusal = decoder.Refusal
 pub type Reason = decoder.Reason
 pub type Suspects = suspects.Suspects
+pub type Tally = tally.Tally
+pub type TallyError = tally.TallyError
 
 // The meter's lamps and sensors. Each operation returns once its change has settled.
 pub port Optics {
