@@ -20,8 +20,15 @@ const nine = 9 * sectors_per_digit
 
 pub fn sector_at(position: Position) -> Sector { position.floor_mod(sectors_per_turn) }
 
+// How far a wheel has turned the next through a perfect gear: a digit for each trip from 9 to 0.
+spec fn carried(position: Int) -> Int {
+  position.floor_div(40) * 4 + max(position.floor_mod(40) - 36, 0)
+}
+
 // The offsets that the next wheel up can have.
 pub fn reach_above(position: Position) -> Reach {
+  claim result.low == carried(position - 1) and result.high == carried(position + 1)
+
   // It always has somewhere to stand, and no two of those places are a whole digit apart.
   claim result.low <= result.high <= result.low + 2
 

@@ -85,5 +85,8 @@ pub fn decode(exposures: [Exposure], thresholds: Thresholds = Thresholds {}) -> 
     fails Refusal {
   require 1 <= exposures.size <= disk.max_wheels
 
+  claim never allocates
+  claim terminates
+
   decoder.decode(exposures, thresholds)
 }

@@ -114,8 +114,23 @@ inline fn Fit.follow(edit self, table: [Costs], lowest: u64) -> Int? {
   if is_tied { none } else { value }
 }
 
+// Whether one value comes straight after another, on a register that has this many values.
+spec fn follows(later: Int, earlier: Int, turn: Int) -> Bool {
+  if earlier + 1 == turn { later == 0 } else { later == earlier + 1 }
+}
+
 // Returns the earlier of two neighboring values, or the only one, or none if any two are distant.
 fn agreed_value(values: [Int], turn: Int) -> Int? {
+  claim if result is some(chosen) {
+    values.has(chosen) and every other in values { other == chosen or follows(other, chosen, turn) }
+  }
+
+  claim if result is none {
+    every value in values {
+      any other in values { other != value and not follows(other, value, turn) }
+    }
+  }
+
   for value in values {
     next = if value == turn - 1 { 0 } else { value + 1 }
     if values.all(other => other == value or other == next) { return value }
@@ -127,6 +142,8 @@ fn agreed_value(values: [Int], turn: Int) -> Int? {
 // The views are of each wheel in turn, from the lowest.
 pub simd fn best_fit(views: [View]) -> Fit {
   require 1 <= views.size <= max_wheels
+
+  tested claim if result.value is some(value) { 0 <= value < full_turn(views.size) }
 
   // The entry after the top wheel stays at zero, since there's nothing there to contradict.
   var table = [Costs {}; max_wheels + 1]
