@@ -1,12 +1,12 @@
-import arrays
 import ./disk { slots }
 
 fn exposed(tracks: u8) -> Exposure {
-  Exposure {
-    dark_before: [100; 7],
-    lit: arrays.filled_by(sensor => if (tracks >> sensor) % 2 == 1 { 2100 } else { 100 }),
-    dark_after: [100; 7],
+  var lit = [u16(100); 7]
+  for sensor in 0..7 {
+    if (tracks >> sensor) % 2 == 1 { lit[sensor] = 2100 }
   }
+
+  Exposure { dark_before: [100; 7], lit, dark_after: [100; 7] }
 }
 
 // A register of three wheels that's at rest on 372.

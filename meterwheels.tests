@@ -1,4 +1,3 @@
-import arrays
 import random
 
 // A meter at rest on 42, which notes what's done to it. One of its samples can be made to fail.
@@ -23,7 +22,12 @@ Bench is Optics {
     @samples += 1
     if @samples == @failing { return none }
     tracks = if @is_lit { disk.slots[4 * [2, 4][wheel]] } else { 0 }
-    arrays.filled_by(sensor => if (tracks >> sensor) % 2 == 1 { 2100 } else { 100 })
+    var levels: Levels = [100; 7]
+    for sensor in 0..7 {
+      if (tracks >> sensor) % 2 == 1 { levels[sensor] = 2100 }
+    }
+
+    levels
   }
 }
 
@@ -51,9 +55,12 @@ test "the caller's thresholds are used" with Optics = Bench {} {
 
 // Mostly usual levels, since arbitrary ones would almost never get as far as a reading.
 fn scrambled(edit rng: random.Rng, usual: [u16]) -> Levels {
-  arrays.filled_by(_ => {
-    if rng.chance(0.03) { u16(rng.below(65_536)) } else { usual[rng.below(usual.size)] }
-  })
+  var levels: Levels = [0; 7]
+  for edit level in levels {
+    level = if rng.chance(0.03) { u16(rng.below(65_536)) } else { usual[rng.below(usual.size)] }
+  }
+
+  levels
 }
 
 test "any levels give a value on the register, or a refusal that names a suspect" (seed: u32) {

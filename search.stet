@@ -5,7 +5,6 @@
 // least that each position costs together with the wheels above it. A pass back up then follows
 // every choice that meets that cost, since a tie matters as much as the best answer does.
 
-import arrays
 import masks
 import ./disk { Tracks, Wheel, max_wheels, sectors_per_digit, sensors_per_wheel, slots }
 import ./gears { Offset, Position, full_turn, reach_above, sector_at }
@@ -23,7 +22,13 @@ const bias = 4
 
 // A row has all 45 positions, and is padded to a whole number of vectors.
 const row_size = 64
-const slots_by_position: [Tracks; row_size] = arrays.filled_by(i => slots[(i + 40 - bias) % 40])
+const slots_by_position: [Tracks; row_size] = unrolled_disk()
+
+fn unrolled_disk() -> [Tracks; row_size] {
+  var row: [Tracks; row_size] = [0; row_size]
+  for position in -4..=40 { row[position + bias] = slots[sector_at(position)] }
+  row
+}
 
 // The positions in which a wheel doesn't lock the one above.
 const carrying: [Position; 10] = [-4, -3, -2, -1, 0, 36, 37, 38, 39, 40]

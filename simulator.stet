@@ -3,9 +3,8 @@
 
 pub module
 
-import arrays
 import random
-import ./disk { Sensor, Wheel, WheelCount, max_wheels, sectors_per_turn, slots }
+import ./disk { Sensor, Wheel, WheelCount, max_wheels, sectors_per_turn, sensors_per_wheel, slots }
 import ./meterwheels { Levels, Optics }
 
 // Water and angles are both in hundredths of a count, so a wheel turns 100 for each digit.
@@ -108,6 +107,8 @@ pub Meter is Optics {
     if wheel >= @wheels { return none }
     angle = @angle(wheel)
     @water += @flow
-    arrays.filled_by(sensor => @level(wheel, angle, sensor))
+    var levels: Levels = [0; sensors_per_wheel]
+    for sensor in 0..sensors_per_wheel { levels[sensor] = @level(wheel, angle, sensor) }
+    levels
   }
 }
