@@ -36,11 +36,13 @@ pub fn decode(exposures: [Exposure], thresholds: Thresholds = Thresholds {}) -> 
     seen.include(wheel, views[wheel])
   }
 
-  // Every sector has both slots and solid disk, even if one sensor is wrong. Without this test, a
-  // wheel whose lamps had all died could pass for the sector with the fewest slots.
-  if views[..exposures.size].find_where(view => view.open == 0 or view.blocked == 0)
-      is some(wheel) {
-    fail Refusal { reason: :unreadable(wheel), suspects: from_bits(seen.faulty).with_wheel(wheel) }
+  if views[..exposures.size].find_where(is_blank) is some(lowest) {
+    var named = from_bits(seen.faulty)
+    for wheel in lowest..exposures.size {
+      if is_blank(views[wheel]) { named = named.with_wheel(wheel) }
+    }
+
+    fail Refusal { reason: :unreadable(lowest), suspects: named }
   }
 
   fit = best_fit(views[..exposures.size])
@@ -51,6 +53,10 @@ pub fn decode(exposures: [Exposure], thresholds: Thresholds = Thresholds {}) -> 
 
   Reading { value, suspects: from_bits(seen.suspects(fit)) }
 }
+
+// Every sector has both slots and solid disk, even if one sensor is wrong. Without this test, a
+// wheel whose lamps had all died could pass for the sector with the fewest slots.
+fn is_blank(view: View) -> Bool { view.open == 0 or view.blocked == 0 }
 
 // The whole register's sensors by verdict, with the same bits as a Fit.
 data Seen { open: u64 = 0, blocked: u64 = 0, half_lit: u64 = 0, faulty: u64 = 0 }

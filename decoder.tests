@@ -64,3 +64,9 @@ test "a wheel that's all dark or all lit is refused" {
 
   panic("it was read")
 }
+
+test "every blank wheel is named, so that one visit can mend them all" {
+  exposures = [exposed(0), exposed(slots[28]), exposed(0)]
+  named = from_bits(0).with_wheel(0).with_wheel(2)
+  expect decode(exposures) fails Refusal { reason: :unreadable(0), suspects: named }
+}
