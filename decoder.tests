@@ -70,3 +70,8 @@ test "every blank wheel is named, so that one visit can mend them all" {
   named = from_bits(0).with_wheel(0).with_wheel(2)
   expect decode(exposures) fails Refusal { reason: :unreadable(0), suspects: named }
 }
+
+expect outcome([exposed(0)]).starts_with("wheel 0 shows no pattern (suspects: wheel 0 sensor 0, ")
+
+expect "{Refusal { reason: :no_sample(2), suspects: from_bits(0) }}"
+  == "wheel 2 couldn't be sampled (suspects: none)"

@@ -37,3 +37,8 @@ test "a saved tally carries on" {
   var tally = Tally(9, 999_999_999, total: 4_000_000_000)
   expect tally.record(2) == 3 and tally.total == 4_000_000_003
 }
+
+expect "{TallyError.off_register(1000)}" == "the register can't show 1000"
+
+expect "{TallyError.over_limit(998)}"
+  == "the meter ran backward, or 998 counts passed, which is over the limit"
