@@ -17,3 +17,19 @@
 4. When my meter rolls over from all nines, I'm billed for exactly the water that passed.
 5. I'm never billed twice for the same water, or for a whole turn because a wheel stood on an edge.
 6. A read takes one brief burst of power, and leaves the lamps and the power off however it ends.
+
+## Other rules
+- When two neighboring values fit equally well, the reading is the earlier one, in the resident's
+  favor. At a rollover that's all nines.
+- A value can be read up to about an eighth of a count early, since a digit's sector is centered on
+  it.
+- A wheel with no sensor that's clearly lit, or none that's clearly dark, makes the read fail, and
+  all its sensors are suspects. So does a wheel that can't be sampled. A read is never retried.
+- A sensor is left out, and is a suspect, if stray light leaves no room for its lamp or changes
+  between its two dark samples.
+- A half-lit sensor is a suspect unless the edge of a slot explains it. When distant readings tie,
+  every half-lit sensor is one.
+- A reading that has suspects can still be billed.
+- After a meter runs backward, a tally bills nothing until the register passes the value that was
+  last billed. A meter that's replaced needs a new tally.
+- A tally can't see a whole turn of the register between two readings.
