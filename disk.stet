@@ -25,6 +25,8 @@ pub type Sector = Int where 0 <= it < sectors_per_turn
 // A set of one wheel's tracks, in which bit s stands for the one that sensor s watches.
 pub type Tracks = u8 where it < 128
 
+pub spec fn has_track(tracks: Tracks, sensor: Sensor) -> Bool { (tracks >> sensor) & 1 == 1 }
+
 // The tracks that have a slot in each sector. Of the cycles that a search found, this one has as
 // few resting digits that look alike as any.
 pub const slots: [Tracks; sectors_per_turn] = [

@@ -1,7 +1,7 @@
 // Compares each sensor's lit and dark levels to tell whether it faces a slot. Only the difference
 // counts, so stray light and a sensor's own offset cancel out.
 
-import ./disk { Tracks, sensors_per_wheel }
+import ./disk { Sensor, Tracks, has_track, sensors_per_wheel }
 
 // What each of a wheel's sensors measured, in the converter's units. More light is a higher level.
 pub type Levels = [u16; sensors_per_wheel]
@@ -24,6 +24,29 @@ type Verdict = open | blocked | half_lit | faulty
 // One wheel's tracks by verdict. Each track is in one of the four sets.
 pub data View { open: Tracks = 0, blocked: Tracks = 0, half_lit: Tracks = 0, faulty: Tracks = 0 }
 
+// Whether a sensor's levels can say anything about the disk: the stray light held still and left
+// room for the lamp, and the lamp took no light away.
+spec fn is_usable(dark_before: Int, lit: Int, dark_after: Int, thresholds: Thresholds) -> Bool {
+  -thresholds.blocked <= dark_after - dark_before <= thresholds.blocked
+    and dark_before + thresholds.open <= thresholds.ceiling
+    and dark_after + thresholds.open <= thresholds.ceiling
+    and lit - dark_before >= -thresholds.blocked
+    and lit - dark_after >= -thresholds.blocked
+}
+
+// A clear verdict has to hold against both dark samples, since either could be the true one.
+pub spec fn Exposure.sees_slot(self, sensor: Sensor, thresholds: Thresholds) -> Bool {
+  is_usable(@dark_before[sensor], @lit[sensor], @dark_after[sensor], thresholds)
+    and @lit[sensor] - @dark_before[sensor] >= thresholds.open
+    and @lit[sensor] - @dark_after[sensor] >= thresholds.open
+}
+
+pub spec fn Exposure.sees_disk(self, sensor: Sensor, thresholds: Thresholds) -> Bool {
+  is_usable(@dark_before[sensor], @lit[sensor], @dark_after[sensor], thresholds)
+    and @lit[sensor] - @dark_before[sensor] <= thresholds.blocked
+    and @lit[sensor] - @dark_after[sensor] <= thresholds.blocked
+}
+
 fn judge(dark_before: u16, lit: u16, dark_after: u16, thresholds: Thresholds) -> Verdict {
   // In steady light that leaves room for the lamp, all that matters is what the lamp adds.
   claim if dark_before == dark_after
@@ -33,6 +56,8 @@ fn judge(dark_before: u16, lit: u16, dark_after: u16, thresholds: Thresholds) ->
       and (result == :blocked) == (lit - dark_before <= thresholds.blocked)
       and result != :faulty
   }
+
+  claim (result != :faulty) == is_usable(dark_before, lit, dark_after, thresholds)
 
   // Stray light isn't taken for a slot, nor a saturated sensor for solid disk.
   claim if lit <= dark_before or lit <= dark_after { result != :open }
@@ -50,8 +75,18 @@ fn judge(dark_before: u16, lit: u16, dark_after: u16, thresholds: Thresholds) ->
 }
 
 internal fn Exposure.view(self, thresholds: Thresholds) -> View {
+  claim every sensor: Sensor {
+    has_track(result.open, sensor) == @sees_slot(sensor, thresholds)
+      and has_track(result.blocked, sensor) == @sees_disk(sensor, thresholds)
+  }
+
   var view = View {}
   for sensor in 0..sensors_per_wheel {
+    invariant every each: Sensor {
+      has_track(view.open, each) == (each < sensor and @sees_slot(each, thresholds))
+        and has_track(view.blocked, each) == (each < sensor and @sees_disk(each, thresholds))
+    }
+
     track = u8(1) << sensor
     match judge(@dark_before[sensor], @lit[sensor], @dark_after[sensor], thresholds) {
       :open => view.open |= track

@@ -13,6 +13,12 @@ test verdict {
   2596, 4095, 2596 => :faulty  // A slot could no longer add enough.
   4095, 4095, 4095 => :faulty
   100, 2100, 600   => :open
+  100, 1999, 500   => :half_lit  // A slot is measured from the brighter dark sample.
+  500, 1999, 100   => :half_lit
+  100, 2000, 500   => :open
+  100, 601, 500    => :half_lit  // Solid disk is measured from the darker.
+  500, 601, 100    => :half_lit
+  500, 600, 100    => :blocked
   100, 2100, 601   => :faulty  // The lid was lifted during the read.
   601, 2100, 100   => :faulty
   900, 399, 900    => :faulty  // A lamp can't take light away.
