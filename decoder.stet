@@ -26,8 +26,7 @@ pub Refusal is Shown {
 }
 
 // Reads a meter from levels that were already sampled, one exposure for each wheel from the lowest.
-pub fn decode(exposures: [Exposure], thresholds: Thresholds = Thresholds {}) -> Reading
-    fails Refusal {
+pub fn decode(exposures: [Exposure], thresholds: Thresholds) -> Reading fails Refusal {
   require 1 <= exposures.size <= max_wheels
 
   var views = [View {}; max_wheels], seen = Seen {}

@@ -13,7 +13,7 @@ fn exposed(tracks: u8) -> Exposure {
 fn resting() -> List<Exposure> { [exposed(slots[8]), exposed(slots[28]), exposed(slots[12])] }
 
 fn outcome(exposures: [Exposure]) -> Text {
-  reading = decode(exposures) catch refusal { return "{refusal}" }
+  reading = decode(exposures, Thresholds {}) catch refusal { return "{refusal}" }
   "{reading.value} (suspects: {reading.suspects})"
 }
 
@@ -56,7 +56,7 @@ test "a wheel that's all dark or all lit is refused" {
   var exposures = resting()
   wheel = each(0..3)
   exposures[wheel] = exposed(each(u8(0), 0x7f))
-  _ = decode(exposures) catch refusal {
+  _ = decode(exposures, Thresholds {}) catch refusal {
     expect refusal.reason == :unreadable(wheel)
     expect refusal.suspects.list() == List.filled_by(7, sensor => (wheel, sensor))
     return
@@ -68,7 +68,16 @@ test "a wheel that's all dark or all lit is refused" {
 test "every blank wheel is named, so that one visit can mend them all" {
   exposures = [exposed(0), exposed(slots[28]), exposed(0)]
   named = from_bits(0).with_wheel(0).with_wheel(2)
-  expect decode(exposures) fails Refusal { reason: :unreadable(0), suspects: named }
+  expect decode(exposures, Thresholds {}) fails Refusal { reason: :unreadable(0), suspects: named }
+}
+
+test "so is a faulty sensor on any other wheel" {
+  var exposures = resting()
+  exposures[0].dark_before[4] = 4095
+  exposures[1] = exposed(0)
+  exposures[2].dark_after[6] = 700
+  named = from_bits((1 << 4) | (1 << (14 + 6))).with_wheel(1)
+  expect decode(exposures, Thresholds {}) fails Refusal { reason: :unreadable(1), suspects: named }
 }
 
 expect outcome([exposed(0)]).starts_with("wheel 0 shows no pattern (suspects: wheel 0 sensor 0, ")

@@ -57,6 +57,23 @@ pub fn read(wheels: WheelCount, thresholds: Thresholds = Thresholds {}) -> Readi
   claim before Optics.lamps_off(wheel) { last Optics.lamps_on(wheel) returned _ }
   claim before Optics.power_off() { Optics.lamps_on.calls.size == Optics.lamps_off.calls.size }
 
+  // Each wheel in turn is sampled dark, lit and dark.
+  claim before Optics.sample(wheel) {
+    taken = Optics.sample.calls.size
+    wheel == taken / 3
+      and Optics.lamps_on.calls.size - Optics.lamps_off.calls.size == Int(taken % 3 == 1)
+  }
+
+  claim before Optics.lamps_on(wheel) { Optics.sample.calls.size == 3 * wheel + 1 }
+
+  // If every sample is answered, it does what `decode` does with those levels and thresholds.
+  claim before decoder.decode(given, used) {
+    used == thresholds and given.size == wheels and are_samples(Optics.sample.calls, given)
+  }
+
+  claim if succeeds { decoder.decode returned result }
+  claim if fails refusal { decoder.decode failed refusal or Optics.sample returned none }
+
   blank: Levels = [0; disk.sensors_per_wheel]
   var exposures = [Exposure { dark_before: blank, lit: blank, dark_after: blank }; disk.max_wheels]
   Optics.power_on()
@@ -69,6 +86,15 @@ pub fn read(wheels: WheelCount, thresholds: Thresholds = Thresholds {}) -> Readi
 
   Optics.power_off()
   decoder.decode(exposures[..wheels], thresholds)
+}
+
+// Whether each exposure holds its wheel's three samples, in the order that they were taken.
+spec fn are_samples(calls: [CallOf<Optics.sample>], exposures: [Exposure]) -> Bool {
+  calls.size == 3 * exposures.size and every wheel, exposure in exposures {
+    calls[3 * wheel].result == some(some(exposure.dark_before))
+      and calls[3 * wheel + 1].result == some(some(exposure.lit))
+      and calls[3 * wheel + 2].result == some(some(exposure.dark_after))
+  }
 }
 
 fn expose(wheel: Wheel) -> Exposure? {
@@ -84,6 +110,10 @@ fn expose(wheel: Wheel) -> Exposure? {
 pub fn decode(exposures: [Exposure], thresholds: Thresholds = Thresholds {}) -> Reading
     fails Refusal {
   require 1 <= exposures.size <= disk.max_wheels
+
+  // The decoder's claims carry over. A `same as` would make importers prove the line above.
+  claim if succeeds { decoder.decode(exposures, thresholds) returns result }
+  claim if fails refusal { decoder.decode(exposures, thresholds) fails refusal }
 
   claim never allocates
   claim terminates

@@ -1,7 +1,14 @@
 import random
 
-// A meter at rest on 42, which notes what's done to it. One of its samples can be made to fail.
-type Bench { steps: List<Text> = [], is_lit: Bool = false, samples: Int = 0, failing: Int = -1 }
+// A meter at rest on 42, which notes what's done to it. One of its samples can be made to fail, and
+// one can have a flash of stray light on sensor 0.
+type Bench {
+  steps: List<Text> = [],
+  is_lit: Bool = false,
+  samples: Int = 0,
+  failing: Int = -1,
+  flashed: Int = -1,
+}
 
 Bench is Optics {
   fn power_on(edit self) { @steps.push("on") }
@@ -27,6 +34,7 @@ Bench is Optics {
       if (tracks >> sensor) % 2 == 1 { levels[sensor] = 2100 }
     }
 
+    if @samples == @flashed { levels[0] += 600 }
     levels
   }
 }
@@ -49,8 +57,24 @@ test "a sample that fails ends the burst, with everything off" with Optics = Ben
   expect Optics.samples == Optics.failing and not Optics.is_lit and Optics.steps.last() == "off"
 }
 
+test "stray light in either dark sample makes that sensor a suspect" with Optics = Bench {} {
+  wheel = each(0..2)
+  Optics.flashed = 3 * wheel + each(1, 3)
+  reading = read(2)
+  expect reading.value == 42 and reading.suspects.list() == [(wheel, 0)]
+}
+
 test "the caller's thresholds are used" with Optics = Bench {} {
   expect read(2, Thresholds { open: 2001 }) fails Refusal { reason: :unreadable(0), .. }
+}
+
+test "decode uses them too" {
+  // A dim lamp shows a 0, which is too faint for the defaults.
+  dim = [
+    Exposure { dark_before: [10; 7], lit: [210, 210, 210, 10, 10, 10, 10], dark_after: [10; 7] },
+  ]
+  expect decode(dim, Thresholds { blocked: 50, open: 150, ceiling: 255 }).value == 0
+  expect decode(dim) fails Refusal { reason: :unreadable(0), .. }
 }
 
 // Mostly usual levels, since arbitrary ones would almost never get as far as a reading.
