@@ -20,6 +20,8 @@ pub type Fault =
   | weak_lamp   // It gives half its light.
   | light_leak  // The lamp's light gets round the disk, so the sensor always seems to face a slot.
   | saturated
+  | stuck_half_lit  // It gets half of the lamp's light wherever the disk stands.
+  | inverted        // It takes a slot for solid disk, and solid disk for a slot.
 
 pub type Meter {
   pub readonly wheels: WheelCount,
@@ -74,6 +76,8 @@ fn Meter.level(edit self, wheel: Wheel, angle: Int, sensor: Sensor) -> u16 {
     some(:weak_lamp) => light_through(angle, sensor) / 2
     some(:light_leak) => lamp_level
     some(:saturated) => return ceiling
+    some(:stuck_half_lit) => lamp_level / 2
+    some(:inverted) => lamp_level - light_through(angle, sensor)
   }
 
   in_dark = @stray_light + @rng.between(0, @noise)

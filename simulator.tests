@@ -31,3 +31,20 @@ test "the driver refuses it in full sun" with Optics = Meter(6, 123_456_00) {
 test "a wheel that isn't there gives no sample" with Optics = Meter(4, 0) {
   expect read(5) fails Refusal { reason: :no_sample(4), .. }
 }
+
+// What a fault lets through on the lowest wheel, where sensor 0 faces a slot and sensor 3 doesn't.
+fn lamp_adds(fault: Fault) -> (Int, Int) {
+  var meter = Meter(1, 0)
+  (meter.stray_light, meter.noise, meter.lit_wheel) = (0, 0, 0)
+  for sensor in [0, 3] { meter.faults[(0, sensor)] = fault }
+  (Int(meter.level(0, 0, 0)), Int(meter.level(0, 0, 3)))
+}
+
+test lamp_adds {
+  :dead_lamp      => (0, 0)
+  :weak_lamp      => (1000, 0)
+  :light_leak     => (2000, 2000)
+  :saturated      => (4095, 4095)
+  :stuck_half_lit => (1000, 1000)
+  :inverted       => (0, 2000)
+}

@@ -89,12 +89,13 @@ fn is_on_an_edge(take meter: Meter, wheel: Int, sensor: Int) -> Bool {
   }
 }
 
-// A refusal has to name the sensor, and a saturated one mustn't cause a refusal at all.
+// A refusal has to name the sensor, and one that's never clearly wrong mustn't cause one at all.
 fn expect_no_harm(healthy: Meter, wheel: Int, sensor: Int, fault: Fault) {
   var meter = copy healthy
   meter.faults[(wheel, sensor)] = fault
   reading = read_from(meter) catch refusal {
-    expect fault != :saturated and refusal.suspects.has(wheel, sensor)
+    expect fault is :dead_lamp | :light_leak | :inverted
+    expect refusal.suspects.has(wheel, sensor)
     return
   }
 
@@ -122,11 +123,28 @@ test "one bad sensor never puts a carry off by more than one count" {
   }
 }
 
+test "nor any position of the lowest wheel, or any digit of one that's locked" {
+  sensor = each(0..7)
+  fault = each(Fault.all)
+  for water in 0..10_00 {
+    expect_no_harm(Meter(2, water, seed: water), 0, sensor, fault)
+  }
+
+  for digit in 0..10 {
+    expect_no_harm(Meter(2, digit * 10_00 + 5_00), 1, sensor, fault)
+  }
+}
+
 test "nor any other reading" (seed: u32) {
   var rng = random.new(seed)
   for _ in 0..50 {
     meter = near_a_carry(edit rng)
-    expect_no_harm(meter, rng.below(meter.wheels), rng.below(7), Fault.all[rng.below(4)])
+    expect_no_harm(
+      meter,
+      rng.below(meter.wheels),
+      rng.below(7),
+      Fault.all[rng.below(Fault.all.size)],
+    )
   }
 }
 
