@@ -8,6 +8,11 @@
 - **Is a lower reading a rollover, or a meter that ran backward?** The wheels can't say. It's taken
   as a rollover if that means no more water than the caller's limit, which is half a turn of the
   register unless they give one.
+- **Which of rules 4 and 5 wins when the limit is nearly a whole turn?** A sensor that's only
+  sometimes bad can put a reading two counts behind the last, as when 125.89 reads as 126 and then
+  125.85 as 124. That looks the same as a whole turn less two counts. The default limit refuses it,
+  and so does any that's at least three counts short of a turn. A larger limit is believed, so that
+  water is billed. Should a tally refuse it whatever the limit?
 
 ## Rules that must always hold
 1. With healthy sensors, my meter reads as the value just before or just after where its wheels

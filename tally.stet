@@ -39,6 +39,8 @@ pub fn Tally.new(wheels: WheelCount, billed_to: Int, total: Size = 0) -> Tally f
 //
 // The limit is the most that could have passed since the last reading. It's all that tells a
 // rollover from a meter that ran backward, and it's half a turn of the register unless you give it.
+// Keep it at least three counts short of a whole turn, since a sensor that's sometimes bad can put
+// a reading two counts behind the last.
 pub fn Tally.record(edit self, value: Int, limit: Size? = none) -> Int fails TallyError {
   spec turn = full_turn(old @wheels)
   spec most = limit else turn / 2
@@ -52,6 +54,11 @@ pub fn Tally.record(edit self, value: Int, limit: Size? = none) -> Int fails Tal
 
   // A wheel on an edge can read one count back, and that costs nothing.
   claim if 0 <= value < turn and (value + 1) % turn == old @billed_to { succeeds and result == 0 }
+
+  // Nor does any other step back, unless the limit reaches round the register to it.
+  claim every back in 1..turn - most {
+    if 0 <= value < turn and (value + back) % turn == old @billed_to { @total == old @total }
+  }
 
   // The total and the register move together, and only forward, so no water is billed twice.
   claim if succeeds {
