@@ -115,6 +115,7 @@ pub fn decode(exposures: [Exposure], thresholds: Thresholds = Thresholds {}) -> 
   claim if succeeds { decoder.decode(exposures, thresholds) returns result }
   claim if fails refusal { decoder.decode(exposures, thresholds) fails refusal }
 
+  claim never panics
   claim never allocates
   claim terminates
 

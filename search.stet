@@ -36,6 +36,9 @@ const carrying: [Position; 10] = [-4, -3, -2, -1, 0, 36, 37, 38, 39, 40]
 // Digit 0's position at the lowest offset, then digit 1's, and so on, as a set of bits.
 const every_digit: u64 = 0x11_1111_1111
 
+// A set of positions, in which bit `position + bias` stands for each.
+type Positions = u64 where it < 1 << 45
+
 // The fewest sensors that are contradicted on one wheel and all those above it.
 data Costs {
   by_position: [u8; row_size] = [0; row_size],
@@ -54,28 +57,63 @@ inline fn Costs.positions_at(self, cost: u8) -> u64 {
   masks.bitmask_x64(i => @by_position[i] == cost)
 }
 
+spec fn Costs.is_at_most(self, most: Int) -> Bool {
+  every i in 0..16 { @by_offset[i] <= most }
+}
+
 inline fn costs_of(view: View, next: Costs) -> Costs {
+  // Each wheel adds seven at most, so nine of them fit in a byte.
+  proved require next.is_at_most(255 - sensors_per_wheel)
+  claim result.is_at_most(next.by_offset[bias] + sensors_per_wheel)
+
   var above = [next.by_offset[bias]; row_size]
-  for position in carrying { above[position + bias] = next.above(position) }
+  for position in carrying {
+    invariant every i in 0..row_size { above[i] <= 255 - sensors_per_wheel }
+    invariant every i in 5..40 { above[i] == next.by_offset[bias] }
+
+    above[position + bias] = next.above(position)
+  }
 
   var costs = Costs { by_offset: [255; 16] }
   clear = view.open | view.blocked
   for i in 0..row_size {
+    invariant every k in 0..i { costs.by_position[k] <= above[k] + sensors_per_wheel }
+
     contradicted = (slots_by_position[i] ^ view.open) & clear
     costs.by_position[i] = above[i] + u8(contradicted.count_ones())
   }
 
   for digit in 0..10 {
+    invariant every k in 0..16 {
+      every d in 0..digit {
+        costs.by_offset[k] <= costs.by_position[d * sectors_per_digit + k]
+      }
+    }
+
+    spec before = costs.by_offset
     for i in 0..16 {
+      invariant every k in 0..16 {
+        costs.by_offset[k]
+          == if k < i {
+            min(before[k], costs.by_position[digit * sectors_per_digit + k])
+          } else {
+            before[k]
+          }
+      }
+
       costs.by_offset[i] = min(costs.by_offset[i], costs.by_position[digit * sectors_per_digit + i])
     }
+  }
+
+  prove every k in 0..16 {
+    costs.by_offset[k] <= costs.by_position[5 * sectors_per_digit + k]
   }
 
   costs
 }
 
 // Calls visit with each position in a set of bits.
-inline fn each_position(positions: u64, visit: fn(Position)) {
+inline fn each_position(positions: Positions, visit: fn(Position)) {
   var left = positions
   while left != 0 {
     visit(masks.first_set_bit(left) - bias)
@@ -83,7 +121,7 @@ inline fn each_position(positions: u64, visit: fn(Position)) {
   }
 }
 
-inline fn Fit.include(edit self, wheel: Wheel, positions: u64) {
+inline fn Fit.include(edit self, wheel: Wheel, positions: Positions) {
   each_position(positions, position => {
     open = u64(slots_by_position[position + bias])
     @ever_open |= open << (wheel * sensors_per_wheel)
@@ -94,12 +132,12 @@ inline fn Fit.include(edit self, wheel: Wheel, positions: u64) {
 // Follows the best combinations up from some positions of the lowest wheel, all on one digit, and
 // includes them in the fit. Returns what their other wheels add to the value, or none if they
 // disagree, which they can only do by ten or more.
-inline fn Fit.follow(edit self, table: [Costs], lowest: u64) -> Int? {
+inline fn Fit.follow(edit self, table: [Costs], lowest: Positions) -> Int? {
   var positions = lowest, value = 0, is_tied = false
   @include(0, positions)
   for wheel in 1..table.size {
     costs = table[wheel]
-    var next: u64 = 0, digits: u64 = 0
+    var next: Positions = 0, digits: u64 = 0
     each_position(positions, below => {
       reach = reach_above(below)
       cheapest = costs.positions_at(costs.above(below))
@@ -125,7 +163,7 @@ spec fn follows(later: Int, earlier: Int, turn: Int) -> Bool {
 }
 
 // Returns the earlier of two neighboring values, or the only one, or none if any two are distant.
-fn agreed_value(values: [Int], turn: Int) -> Int? {
+fn agreed_value(values: [Int], turn: Size) -> Int? {
   claim if result is some(chosen) {
     values.has(chosen) and every other in values { other == chosen or follows(other, chosen, turn) }
   }
@@ -152,7 +190,11 @@ pub simd fn best_fit(views: [View]) -> Fit {
 
   // The entry after the top wheel stays at zero, since there's nothing there to contradict.
   var table = [Costs {}; max_wheels + 1]
-  for wheel in reverse 0..views.size { table[wheel] = costs_of(views[wheel], table[wheel + 1]) }
+  for wheel in reverse 0..views.size {
+    invariant table[wheel].is_at_most((views.size - wheel) * sensors_per_wheel)
+
+    table[wheel] = costs_of(views[wheel], table[wheel + 1])
+  }
 
   // The lowest wheel sets the reading, so it's only ever at one of a digit's own four offsets.
   var least: u8 = 255
