@@ -21,7 +21,7 @@ const nine = 9 * sectors_per_digit
 pub fn sector_at(position: Position) -> Sector { position.floor_mod(sectors_per_turn) }
 
 // How far a wheel has turned the next through a perfect gear: a digit for each trip from 9 to 0.
-spec fn carried(position: Int) -> Int {
+pub spec fn carried(position: Int) -> Int {
   position.floor_div(40) * 4 + max(position.floor_mod(40) - 36, 0)
 }
 

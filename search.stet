@@ -5,9 +5,12 @@
 // least that each position costs together with the wheels above it. A pass back up then follows
 // every choice that meets that cost, since a tie matters as much as the best answer does.
 
+part proofs/search
+
 import masks
 import ./disk { Tracks, Wheel, max_wheels, sectors_per_digit, sensors_per_wheel, slots }
-import ./gears { Offset, Position, full_turn, reach_above, sector_at }
+import ./gears { Offset, Position, carried, full_turn, reach_above, sector_at }
+import ./misfit { contradictions, misfit_from, position_of }
 import ./sensing { View }
 
 // What the best combinations have in common. In the two sets, bit 7 * w + s is wheel w's sensor s.
@@ -47,6 +50,8 @@ data Costs {
 
 // The least cost of this wheel and those above it, when the wheel below is at the given position.
 inline fn Costs.above(self, position: Position) -> u8 {
+  claim result == @least_above(position)
+
   reach = reach_above(position)
   middle = min(reach.low + 1, reach.high)
   min(@by_offset[reach.low + bias], min(@by_offset[middle + bias], @by_offset[reach.high + bias]))
@@ -57,48 +62,49 @@ inline fn Costs.positions_at(self, cost: u8) -> u64 {
   masks.bitmask_x64(i => @by_position[i] == cost)
 }
 
-spec fn Costs.is_at_most(self, most: Int) -> Bool {
-  every i in 0..16 { @by_offset[i] <= most }
-}
-
 inline fn costs_of(view: View, next: Costs) -> Costs {
   // Each wheel adds seven at most, so nine of them fit in a byte.
   proved require next.is_at_most(255 - sensors_per_wheel)
   claim result.is_at_most(next.by_offset[bias] + sensors_per_wheel)
+  claim result.adds_up(view, next) and result.has_best_digits()
 
   var above = [next.by_offset[bias]; row_size]
-  for position in carrying {
+  for done, position in carrying {
     invariant every i in 0..row_size { above[i] <= 255 - sensors_per_wheel }
     invariant every i in 5..40 { above[i] == next.by_offset[bias] }
+    invariant every p in -4..=0 {
+      if p + 4 < done { above[p + bias] == next.least_above(p) }
+    }
+
+    invariant every p in 36..=40 {
+      if p - 31 < done { above[p + bias] == next.least_above(p) }
+    }
 
     above[position + bias] = next.above(position)
   }
 
+  prove every p in -4..=40 { above[p + bias] == next.least_above(p) }
+
   var costs = Costs { by_offset: [255; 16] }
   clear = view.open | view.blocked
   for i in 0..row_size {
-    invariant every k in 0..i { costs.by_position[k] <= above[k] + sensors_per_wheel }
+    invariant every k in 0..min(i, 45) {
+      costs.by_position[k] == above[k] + contradictions(view, k - bias)
+    }
 
     contradicted = (slots_by_position[i] ^ view.open) & clear
+    proof if i < 45 { count_of_contradictions(view, i - bias) }
     costs.by_position[i] = above[i] + u8(contradicted.count_ones())
   }
 
   for digit in 0..10 {
     invariant every k in 0..16 {
-      every d in 0..digit {
-        costs.by_offset[k] <= costs.by_position[d * sectors_per_digit + k]
-      }
+      costs.by_offset[k] == least_digit(costs.by_position, k, digit)
     }
 
-    spec before = costs.by_offset
     for i in 0..16 {
       invariant every k in 0..16 {
-        costs.by_offset[k]
-          == if k < i {
-            min(before[k], costs.by_position[digit * sectors_per_digit + k])
-          } else {
-            before[k]
-          }
+        costs.by_offset[k] == least_digit(costs.by_position, k, digit + Int(k < i))
       }
 
       costs.by_offset[i] = min(costs.by_offset[i], costs.by_position[digit * sectors_per_digit + i])
@@ -109,6 +115,8 @@ inline fn costs_of(view: View, next: Costs) -> Costs {
     costs.by_offset[k] <= costs.by_position[5 * sectors_per_digit + k]
   }
 
+  proof least_digits_are_best(costs)
+  proof unfold costs.adds_up(view, next)
   costs
 }
 
@@ -191,10 +199,13 @@ pub simd fn best_fit(views: [View]) -> Fit {
   // The entry after the top wheel stays at zero, since there's nothing there to contradict.
   var table = [Costs {}; max_wheels + 1]
   for wheel in reverse 0..views.size {
+    invariant is_table(views, table, wheel)
     invariant table[wheel].is_at_most((views.size - wheel) * sensors_per_wheel)
 
     table[wheel] = costs_of(views[wheel], table[wheel + 1])
   }
+
+  prove is_table(views, table, 0)
 
   // The lowest wheel sets the reading, so it's only ever at one of a digit's own four offsets.
   var least: u8 = 255
