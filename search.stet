@@ -8,9 +8,9 @@
 part proofs/search
 
 import masks
-import ./disk { Tracks, Wheel, max_wheels, sectors_per_digit, sensors_per_wheel, slots }
+import ./disk { Tracks, Wheel, WheelCount, max_wheels, sectors_per_digit, sensors_per_wheel, slots }
 import ./gears { Offset, Position, carried, full_turn, reach_above, sector_at }
-import ./misfit { contradictions, misfit_from, position_of }
+import ./misfit { contradictions, misfit_from, position_of, value_count }
 import ./sensing { View }
 
 // What the best combinations have in common. In the two sets, bit 7 * w + s is wheel w's sensor s.
@@ -59,6 +59,8 @@ inline fn Costs.above(self, position: Position) -> u8 {
 
 // The positions that have exactly this cost, as a set of bits.
 inline fn Costs.positions_at(self, cost: u8) -> u64 {
+  claim every k in 0..64 { has_bit(result, k) == (@by_position[k] == cost) }
+
   masks.bitmask_x64(i => @by_position[i] == cost)
 }
 
@@ -130,6 +132,8 @@ inline fn each_position(positions: Positions, visit: fn(Position)) {
 }
 
 inline fn Fit.include(edit self, wheel: Wheel, positions: Positions) {
+  claim @value == old @value
+
   each_position(positions, position => {
     open = u64(slots_by_position[position + bias])
     @ever_open |= open << (wheel * sensors_per_wheel)
@@ -137,31 +141,118 @@ inline fn Fit.include(edit self, wheel: Wheel, positions: Positions) {
   })
 }
 
+// A wheel's cheapest positions, and their digits. Bit 4 * d stands for the digit d.
+data Choices { positions: Positions = 0, digits: u64 = 0 }
+
+// This wheel's cheapest choices, when the wheel below is at the given position.
+inline fn Costs.choices_above(self, below: Position) -> Choices {
+  claim result.digits & ~every_digit == 0
+  claim every digit in 0..10 { result.has_digit(digit) == @allows_digit(below, digit) }
+  claim every position in -4..=40 {
+    has_position(result.positions, position) == @allows_position(below, position)
+  }
+
+  reach = reach_above(below)
+  cheapest = @positions_at(@above(below))
+  var choices = Choices {}
+  for offset in reach.low..reach.high + 1 {
+    invariant choices.digits & ~every_digit == 0
+    invariant every digit in 0..10 {
+      choices.has_digit(digit)
+        == any earlier in reach.low..offset { @is_cheapest(below, digit, earlier) }
+    }
+
+    invariant every position in -4..=40 {
+      has_position(choices.positions, position) == any earlier in reach.low..offset {
+        (position - earlier).floor_mod(4) == 0
+          and @is_cheapest(below, (position - earlier).floor_div(4), earlier)
+      }
+    }
+
+    found = (cheapest >> (offset + bias)) & every_digit
+    proof digits_at_offset(cheapest, offset)
+    proof union(choices.digits, found)
+    proof union(choices.positions, found << (offset + bias))
+    choices.digits |= found
+    choices.positions |= found << (offset + bias)
+  }
+
+  proof every_choice(self, below)
+  choices
+}
+
+// The same, when the wheel below may be at any of several positions.
+inline fn Costs.choices(self, positions: Positions) -> Choices {
+  claim @has_choices(positions, result)
+
+  var choices = Choices {}, left = positions
+  while left != 0 {
+    invariant choices.digits & ~every_digit == 0
+    invariant every k in 0..64 {
+      if has_bit(left, k) { has_bit(positions, k) }
+    }
+
+    invariant every digit in 0..10 {
+      choices.has_digit(digit) == any below in -4..=40 {
+        has_position(positions, below)
+          and not has_position(left, below)
+          and @allows_digit(below, digit)
+      }
+    }
+
+    invariant every position in -4..=40 {
+      has_position(choices.positions, position) == any below in -4..=40 {
+        has_position(positions, below)
+          and not has_position(left, below)
+          and @allows_position(below, position)
+      }
+    }
+
+    more = @choices_above(masks.first_set_bit(left) - bias)
+    proof union(choices.digits, more.digits)
+    proof union(choices.positions, more.positions)
+    choices.digits |= more.digits
+    choices.positions |= more.positions
+    left = masks.clear_first_set_bit(left)
+  }
+
+  proof unfold @has_choices(positions, choices)
+  choices
+}
+
 // Follows the best combinations up from some positions of the lowest wheel, all on one digit, and
 // includes them in the fit. Returns what their other wheels add to the value, or none if they
 // disagree, which they can only do by ten or more.
 inline fn Fit.follow(edit self, table: [Costs], lowest: Positions) -> Int? {
+  proved require 1 <= table.size <= max_wheels
+  claim @value == old @value
+  claim match followed(table, 1, lowest) {
+    some(upper) => result is some(added) and added == 10 * upper
+    none => result is none
+  }
+
   var positions = lowest, value = 0, is_tied = false
   @include(0, positions)
   for wheel in 1..table.size {
-    costs = table[wheel]
-    var next: Positions = 0, digits: u64 = 0
-    each_position(positions, below => {
-      reach = reach_above(below)
-      cheapest = costs.positions_at(costs.above(below))
-      for offset in reach.low..=reach.high {
-        found = (cheapest >> (offset + bias)) & every_digit
-        digits |= found
-        next |= found << (offset + bias)
-      }
-    })
+    invariant @value == old @value
+    invariant 0 <= value <= 2 * value_count(wheel)
+    invariant match followed(table, 1, lowest) {
+      some(upper) => not is_tied
+        and followed(table, wheel, positions) is some(rest)
+        and 10 * upper == value + rest * value_count(wheel)
+      none => is_tied or followed(table, wheel, positions) is none
+    }
 
-    positions = next
+    proof unfold followed(table, wheel, positions)
+    proof turn_is_value_count(wheel)
+    choices = table[wheel].choices(positions)
+    positions = choices.positions
     @include(wheel, positions)
-    is_tied = is_tied or not digits.is_power_of_two()
-    value += digits.trailing_zeros() / sectors_per_digit * full_turn(wheel)
+    is_tied = is_tied or not choices.digits.is_power_of_two()
+    value += choices.digits.trailing_zeros() / sectors_per_digit * full_turn(wheel)
   }
 
+  proof unfold followed(table, table.size, positions)
   if is_tied { none } else { value }
 }
 

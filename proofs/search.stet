@@ -117,3 +117,104 @@ proof fn best_digit_is_least(costs: Costs, digit: Int, offset: Int) {
 
   unfold costs.has_best_digits()
 }
+
+spec fn has_position(positions: u64, position: Int) -> Bool { has_bit(positions, position + bias) }
+
+spec fn Choices.has_digit(self, digit: Int) -> Bool { has_bit(@digits, digit * sectors_per_digit) }
+
+// Whether the gears allow this digit and offset above a position, and nothing there costs less.
+spec fn Costs.is_cheapest(self, below: Int, digit: Int, offset: Int) -> Bool {
+  0 <= digit < 10
+    and carried(below - 1) <= offset <= carried(below + 1)
+    and @at(digit * sectors_per_digit + offset) == @least_above(below)
+}
+
+spec fn Costs.allows_digit(self, below: Int, digit: Int) -> Bool {
+  opaque
+
+  any offset in -4..=4 { @is_cheapest(below, digit, offset) }
+}
+
+spec fn Costs.allows_position(self, below: Int, position: Int) -> Bool {
+  opaque
+
+  any offset in -4..=4 {
+    (position - offset).floor_mod(4) == 0
+      and @is_cheapest(below, (position - offset).floor_div(4), offset)
+  }
+}
+
+proof fn every_choice(costs: Costs, below: Position) {
+  claim every digit in 0..10 {
+    costs.allows_digit(below, digit) == any offset in carried(below - 1)..carried(below + 1) + 1 {
+      costs.is_cheapest(below, digit, offset)
+    }
+  } by {
+    unfold costs.allows_digit(below, digit)
+  }
+
+  claim every position in -4..=40 {
+    costs.allows_position(below, position)
+      == any offset in carried(below - 1)..carried(below + 1) + 1 {
+        (position - offset).floor_mod(4) == 0
+          and costs.is_cheapest(below, (position - offset).floor_div(4), offset)
+      }
+  } by {
+    unfold costs.allows_position(below, position)
+  }
+}
+
+spec fn Costs.has_choices(self, positions: u64, choices: Choices) -> Bool {
+  opaque
+
+  choices.digits & ~every_digit == 0
+    and (every digit in 0..10 {
+      choices.has_digit(digit) == any below in -4..=40 {
+        has_position(positions, below) and @allows_digit(below, digit)
+      }
+    })
+    and every position in -4..=40 {
+      has_position(choices.positions, position) == any below in -4..=40 {
+        has_position(positions, below) and @allows_position(below, position)
+      }
+    }
+}
+
+proof fn union(a: u64, b: u64) {
+  claim every k in 0..64 { has_bit(a | b, k) == (has_bit(a, k) or has_bit(b, k)) }
+}
+
+proof fn digits_at_offset(cheapest: u64, offset: Offset) {
+  spec found = (cheapest >> (offset + bias)) & every_digit
+
+  claim every digit in 0..10 {
+    has_bit(found, 4 * digit) == has_position(cheapest, 4 * digit + offset)
+  }
+
+  claim every position in -4..=40 {
+    has_position(found << (offset + bias), position)
+      == (has_position(cheapest, position)
+        and 0 <= position - offset < 40
+        and (position - offset).floor_mod(4) == 0)
+  }
+}
+
+proof fn turn_is_value_count(wheels: WheelCount) {
+  claim full_turn(wheels) == value_count(wheels)
+
+  cases wheels
+}
+
+// What `follow` finds from one wheel up, as a number whose last digit is that wheel's.
+spec fn followed(table: [Costs], wheel: Int, positions: Positions) -> Int? {
+  opaque
+
+  require 0 <= wheel
+  decreases table.size - wheel
+
+  if wheel >= table.size { return 0 }
+  choices = table[wheel].choices(positions)
+  if not choices.digits.is_power_of_two() { return none }
+  rest = followed(table, wheel + 1, choices.positions) else return none
+  10 * rest + choices.digits.trailing_zeros() / sectors_per_digit
+}
