@@ -53,3 +53,40 @@ pub spec fn value_count(wheels: Int) -> Int {
 
   if wheels <= 0 { 1 } else { 10 * value_count(wheels - 1) }
 }
+
+// Whether the register can show this value, and no other has fewer wrong sensors.
+pub spec fn fits_best(views: [View], value: Int) -> Bool {
+  opaque
+
+  0 <= value < value_count(views.size)
+    and every other in 0..value_count(views.size) { misfit(views, value) <= misfit(views, other) }
+}
+
+// Whether one value comes straight after another, on a register that has this many values.
+pub spec fn follows(later: Int, earlier: Int, turn: Int) -> Bool {
+  if earlier + 1 == turn { later == 0 } else { later == earlier + 1 }
+}
+
+pub spec fn are_distant(a: Int, b: Int, turn: Int) -> Bool {
+  a != b and not follows(a, b, turn) and not follows(b, a, turn)
+}
+
+// Whether two distant values both fit best.
+pub spec fn is_ambiguous(views: [View]) -> Bool {
+  opaque
+
+  turn = value_count(views.size)
+  any a in 0..turn {
+    any b in 0..turn {
+      fits_best(views, a) and fits_best(views, b) and are_distant(a, b, turn)
+    }
+  }
+}
+
+// Whether this value fits best, and any other that does is the next one.
+pub spec fn is_the_reading(views: [View], value: Int) -> Bool {
+  turn = value_count(views.size)
+  0 <= value < turn and fits_best(views, value) and every other in 0..turn {
+    if fits_best(views, other) { other == value or follows(other, value, turn) }
+  }
+}

@@ -10,7 +10,10 @@ part proofs/search
 import masks
 import ./disk { Tracks, Wheel, WheelCount, max_wheels, sectors_per_digit, sensors_per_wheel, slots }
 import ./gears { Offset, Position, carried, full_turn, reach_above, sector_at }
-import ./misfit { contradictions, misfit_from, position_of, value_count }
+import ./misfit {
+  are_distant, contradictions, fits_best, follows, is_ambiguous, is_the_reading, misfit,
+  misfit_from, position_of, value_count,
+}
 import ./sensing { View }
 
 // What the best combinations have in common. In the two sets, bit 7 * w + s is wheel w's sensor s.
@@ -256,11 +259,6 @@ inline fn Fit.follow(edit self, table: [Costs], lowest: Positions) -> Int? {
   if is_tied { none } else { value }
 }
 
-// Whether one value comes straight after another, on a register that has this many values.
-spec fn follows(later: Int, earlier: Int, turn: Int) -> Bool {
-  if earlier + 1 == turn { later == 0 } else { later == earlier + 1 }
-}
-
 // Returns the earlier of two neighboring values, or the only one, or none if any two are distant.
 fn agreed_value(values: [Int], turn: Size) -> Int? {
   claim if result is some(chosen) {
@@ -285,7 +283,9 @@ fn agreed_value(values: [Int], turn: Size) -> Int? {
 pub simd fn best_fit(views: [View]) -> Fit {
   require 1 <= views.size <= max_wheels
 
-  tested claim if result.value is some(value) { 0 <= value < full_turn(views.size) }
+  claim if result.value is some(value) { 0 <= value < full_turn(views.size) }
+  claim if result.value is some(value) { is_the_reading(views, value) }
+  claim (result.value is none) == is_ambiguous(views)
 
   // The entry after the top wheel stays at zero, since there's nothing there to contradict.
   var table = [Costs {}; max_wheels + 1]
@@ -302,21 +302,36 @@ pub simd fn best_fit(views: [View]) -> Fit {
   var least: u8 = 255
   for offset in 0..sectors_per_digit { least = min(least, table[0].by_offset[offset + bias]) }
   cheapest = table[0].positions_at(least)
+  prove least == table[0].least_cost()
 
   var fit = Fit {}, values = [0; 10], count = 0, is_tied = false
   for digit in 0..10 {
+    invariant fit.value is none and 0 <= count <= digit
+    invariant if is_tied { is_ambiguous(views) } else { are_best(views, values[..count], digit) }
+
     lowest = cheapest & (u64(0b1111) << (digit * sectors_per_digit + bias))
+    proof positions_of_digit(cheapest, digit)
+    proof best_with_digit(views, table, digit, lowest)
     if lowest == 0 { continue }
     if fit.follow(table[..views.size], lowest) is some(upper) {
+      spec before = values[..count]
       values[count] = upper + digit
       count += 1
+      prove values[..count] == before + [upper + digit]
     } else {
       is_tied = true
     }
   }
 
+  proof turn_is_value_count(views.size)
   if not is_tied {
     fit.value = agreed_value(values[..count], full_turn(views.size))
+    proof some_value_fits_best(views, table)
+    proof if fit.value is some(value) {
+      reading_is_not_ambiguous(views, value)
+    } else {
+      disagreement_is_ambiguous(views, values[..count])
+    }
   }
 
   fit
