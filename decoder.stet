@@ -1,8 +1,9 @@
 // Turns the wheels' light levels into a reading, or into a refusal to give one.
 
 import ./disk { Wheel, max_wheels, sensors_per_wheel }
+import ./misfit { is_ambiguous, is_the_reading }
 import ./search { Fit, best_fit }
-import ./sensing { Exposure, Thresholds, View }
+import ./sensing { Exposure, Thresholds, View, views_of }
 import ./suspects { Suspects, from_bits }
 
 // The value is in counts of the lowest wheel.
@@ -29,12 +30,25 @@ pub Refusal is Shown {
 pub fn decode(exposures: [Exposure], thresholds: Thresholds) -> Reading fails Refusal {
   require 1 <= exposures.size <= max_wheels
 
+  spec given = views_of(exposures, thresholds)
+  spec has_blank = any view in given { view.open == 0 or view.blocked == 0 }
+
+  // It gives the value that fits best, unless a wheel is blank or distant values tie.
+  claim if succeeds { is_the_reading(given, result.value) }
+  claim fails == (has_blank or is_ambiguous(given))
+  claim if fails refusal {
+    if has_blank { refusal.reason is :unreadable(_) } else { refusal.reason == :ambiguous }
+  }
+
   var views = [View {}; max_wheels], seen = Seen {}
   for wheel, exposure in exposures {
+    invariant every done in 0..wheel { views[done] == given[done] }
+
     views[wheel] = exposure.view(thresholds)
     seen.include(wheel, views[wheel])
   }
 
+  prove views[..exposures.size] == given
   if views[..exposures.size].find_where(is_blank) is some(lowest) {
     var named = from_bits(seen.faulty)
     for wheel in lowest..exposures.size {

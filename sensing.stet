@@ -98,3 +98,10 @@ internal fn Exposure.view(self, thresholds: Thresholds) -> View {
 
   view
 }
+
+pub spec fn views_of(exposures: [Exposure], thresholds: Thresholds) -> [View] {
+  claim result.size == exposures.size
+  claim every wheel in 0..exposures.size { result[wheel] == exposures[wheel].view(thresholds) }
+
+  exposures.map(exposure => exposure.view(thresholds))
+}
