@@ -1,10 +1,17 @@
 // The rules that a user relies on, stated of the calls that they can import. `read`'s own
 // claims say that it does what `decode` does with its samples, so these rules hold of it too.
 
-import ./disk { max_wheels }
+part proofs/readings
+
+import ./disk { Sector, Sensor, Tracks, has_track, max_wheels, sectors_per_turn, slots }
+import ./gears { carried }
+import ./mechanism { are_geared, first_sector, is_healthy, last_sector, slots_of, turned }
 import ./meterwheels { Exposure, Optics, Reading, Refusal, Thresholds, WheelCount, decode, read }
-import ./misfit { are_distant, fits_best, value_count }
-import ./sensing { views_of }
+import ./misfit {
+  are_distant, contradictions, fits_best, follows, is_ambiguous, misfit, misfit_from, position_of,
+  value_count,
+}
+import ./sensing { View, views_of }
 
 // No answer from the optics makes `read` panic. The claim can't go on `read` itself, where it would
 // cover each program's provider too, and the simulator panics on purpose.
@@ -13,6 +20,46 @@ pub fn read_never_panics(wheels: WheelCount, thresholds: Thresholds) -> Reading 
   claim never panics
 
   read(wheels, thresholds)
+}
+
+// Rule 1. A meter with healthy sensors is always read, as the value just before or just after where
+// its lowest wheel stands.
+pub proof fn healthy_meter_reads_right(
+  exposures: [Exposure],
+  thresholds: Thresholds,
+  angles: [Int],
+) {
+  require 1 <= exposures.size <= max_wheels, angles.size == exposures.size, are_geared(angles)
+  require every wheel in 0..exposures.size {
+    every sensor: Sensor {
+      is_healthy(exposures[wheel], sensor, angles[wheel], thresholds)
+    }
+  }
+
+  spec turn = value_count(exposures.size)
+  spec value = decode(exposures, thresholds).value
+  claim decode(exposures, thresholds) succeeds
+  claim value == angles[0].floor_div(100).floor_mod(turn)
+    or value == angles[0].ceil_div(100).floor_mod(turn)
+
+  views = views_of(exposures, thresholds)
+  prove every wheel in 0..views.size {
+    views[wheel].open != 0
+      and views[wheel].blocked != 0
+      and true_cost(views[wheel], angles[wheel]) <= 0
+      and pins_down(views[wheel], angles[wheel], 0)
+  } by {
+    wheel_is_seen(exposures[wheel], thresholds, angles[wheel], 0)
+  }
+
+  best_values_are_near(views, angles, -1)
+  no_distant_tie(views, angles, -1)
+  last_digits_wrap(angles[0].floor_div(100), views.size)
+  last_digits_wrap(angles[0].ceil_div(100), views.size)
+  prove first_sector(angles[0]).floor_div(4) == angles[0].floor_div(100)
+    or first_sector(angles[0]).floor_div(4) == angles[0].ceil_div(100)
+  prove last_sector(angles[0]).floor_div(4) == angles[0].floor_div(100)
+    or last_sector(angles[0]).floor_div(4) == angles[0].ceil_div(100)
 }
 
 // Rule 2. If distant readings fit equally well, none is given.

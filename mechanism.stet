@@ -1,0 +1,41 @@
+// What the proofs of the rules assume of a real meter, and none of it is compiled. Angles are in
+// hundredths of a digit and never wrap around, so the lowest wheel's is the water that has passed.
+
+import ./disk { Sensor, Tracks, has_track, sectors_per_turn, slots }
+import ./sensing { Exposure, Thresholds }
+
+// How far a wheel has turned the next through a perfect gear: a digit for each trip from 9 to 0.
+pub spec fn turned(angle: Int) -> Int {
+  angle.floor_div(1000) * 100 + max(angle.floor_mod(1000) - 900, 0)
+}
+
+// Each wheel is carried by the one below, up to a fifth of a digit ahead of it or behind it.
+pub spec fn are_geared(angles: [Int]) -> Bool {
+  every wheel in 1..angles.size {
+    turned(angles[wheel - 1] - 20) <= angles[wheel] <= turned(angles[wheel - 1] + 20)
+  }
+}
+
+// The sectors under the two sides of a beam that's five hundredths wide. They differ on an edge.
+pub spec fn first_sector(angle: Int) -> Int { (angle + 12 - 2).floor_div(25) }
+pub spec fn last_sector(angle: Int) -> Int { (angle + 12 + 2).floor_div(25) }
+
+pub spec fn slots_of(sector: Int) -> Tracks { slots[sector.floor_mod(sectors_per_turn)] }
+
+// A healthy sensor clearly sees a slot or solid disk that fills its beam. On an edge it may give
+// any levels at all.
+pub spec fn is_healthy(
+  exposure: Exposure,
+  sensor: Sensor,
+  angle: Int,
+  thresholds: Thresholds,
+) -> Bool {
+  match (
+    has_track(slots_of(first_sector(angle)), sensor),
+    has_track(slots_of(last_sector(angle)), sensor),
+  ) {
+    (true, true) => exposure.sees_slot(sensor, thresholds)
+    (false, false) => exposure.sees_disk(sensor, thresholds)
+    else => true
+  }
+}
