@@ -39,3 +39,19 @@ pub spec fn is_healthy(
     else => true
   }
 }
+
+// Every sensor but one is healthy, and that one may give any levels at all.
+pub spec fn are_healthy_but(
+  bad_wheel: Int,
+  bad_sensor: Int,
+  exposures: [Exposure],
+  angles: [Int],
+  thresholds: Thresholds,
+) -> Bool {
+  angles.size == exposures.size and every wheel in 0..exposures.size {
+    every sensor: Sensor {
+      (wheel == bad_wheel and sensor == bad_sensor)
+        or is_healthy(exposures[wheel], sensor, angles[wheel], thresholds)
+    }
+  }
+}

@@ -3,13 +3,15 @@
 
 part proofs/readings
 
-import ./disk { Sector, Sensor, Tracks, has_track, max_wheels, sectors_per_turn, slots }
+import ./disk { Sector, Sensor, Tracks, Wheel, has_track, max_wheels, sectors_per_turn, slots }
 import ./gears { carried }
-import ./mechanism { are_geared, first_sector, is_healthy, last_sector, slots_of, turned }
+import ./mechanism {
+  are_geared, are_healthy_but, first_sector, is_healthy, last_sector, slots_of, turned,
+}
 import ./meterwheels { Exposure, Optics, Reading, Refusal, Thresholds, WheelCount, decode, read }
 import ./misfit {
-  are_distant, contradictions, fits_best, follows, is_ambiguous, misfit, misfit_from, position_of,
-  value_count,
+  are_distant, contradictions, fits_best, follows, is_ambiguous, is_the_reading, misfit,
+  misfit_from, position_of, value_count,
 }
 import ./sensing { View, views_of }
 
@@ -76,4 +78,59 @@ pub proof fn distant_ties_are_refused(
   require fits_best(views, a), fits_best(views, b), are_distant(a, b, value_count(exposures.size))
 
   claim decode(exposures, thresholds) fails
+}
+
+// Rule 3. Whatever levels one sensor gives, a reading is within a count of the last whole one that
+// the lowest wheel passed.
+pub proof fn one_bad_sensor_costs_one_count(
+  exposures: [Exposure],
+  thresholds: Thresholds,
+  angles: [Int],
+  wheel: Wheel,
+  sensor: Sensor,
+) {
+  require 1 <= exposures.size <= max_wheels, are_geared(angles)
+  require are_healthy_but(wheel, sensor, exposures, angles, thresholds)
+
+  spec turn = value_count(exposures.size)
+  spec whole = angles[0].floor_div(100)
+
+  claim if decode(exposures, thresholds) returns reading {
+    reading.value == (whole - 1).floor_mod(turn)
+      or reading.value == whole.floor_mod(turn)
+      or reading.value == (whole + 1).floor_mod(turn)
+  }
+
+  views = views_of(exposures, thresholds)
+  one_wheel_is_bad(exposures, thresholds, angles, wheel, sensor)
+  prove every value in 0..turn {
+    if is_the_reading(views, value) {
+      value == (whole - 1).floor_mod(turn)
+        or value == whole.floor_mod(turn)
+        or value == (whole + 1).floor_mod(turn)
+    }
+  } by {
+    reading_is_within_a_count(views, angles, wheel, value)
+  }
+}
+
+// A sensor that gives no clear verdict, as when it's saturated or stuck half lit, never causes a
+// refusal.
+pub proof fn one_unclear_sensor_is_outvoted(
+  exposures: [Exposure],
+  thresholds: Thresholds,
+  angles: [Int],
+  wheel: Wheel,
+  sensor: Sensor,
+) {
+  require wheel < exposures.size <= max_wheels, are_geared(angles)
+  require are_healthy_but(wheel, sensor, exposures, angles, thresholds)
+  require not exposures[wheel].sees_slot(sensor, thresholds)
+  require not exposures[wheel].sees_disk(sensor, thresholds)
+
+  claim decode(exposures, thresholds) succeeds
+
+  one_wheel_is_bad(exposures, thresholds, angles, wheel, sensor)
+  unclear_is_not_wrong(exposures[wheel], thresholds, angles[wheel], sensor)
+  no_distant_tie(views_of(exposures, thresholds), angles, wheel)
 }

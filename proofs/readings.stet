@@ -425,3 +425,97 @@ proof fn no_distant_tie(views: [View], angles: [Int], bad: Int) {
   next_count_follows(low, views.size)
   unfold is_ambiguous(views)
 }
+
+spec fn track_of(sensor: Sensor) -> Tracks {
+  claim result != 0 and result.count_ones() == 1
+  claim every other: Sensor { has_track(result, other) == (other == sensor) }
+
+  u8(1 << sensor)
+}
+
+proof fn one_wheel_is_bad(
+  exposures: [Exposure],
+  thresholds: Thresholds,
+  angles: [Int],
+  bad: Wheel,
+  sensor: Sensor,
+) {
+  require are_healthy_but(bad, sensor, exposures, angles, thresholds)
+
+  spec views = views_of(exposures, thresholds)
+  claim every wheel in 0..views.size {
+    views[wheel].open != 0
+      and views[wheel].blocked != 0
+      and true_cost(views[wheel], angles[wheel]) <= Int(wheel == bad)
+      and pins_down(views[wheel], angles[wheel], Int(wheel == bad))
+  } by {
+    wheel_is_seen(
+      exposures[wheel],
+      thresholds,
+      angles[wheel],
+      if wheel == bad { track_of(sensor) } else { 0 },
+    )
+  }
+}
+
+// Either the reading contradicts no sensor, or the true value fits as well and so is beside it.
+proof fn reading_is_within_a_count(views: [View], angles: [Int], bad: Wheel, value: Int) {
+  require are_geared(angles), views.size >= 1, is_the_reading(views, value)
+  require is_wrong_only_on(views, angles, bad), is_loose_only_on(views, angles, bad)
+
+  spec turn = value_count(views.size)
+  spec whole = angles[0].floor_div(100)
+  claim value == (whole - 1).floor_mod(turn)
+    or value == whole.floor_mod(turn)
+    or value == (whole + 1).floor_mod(turn)
+
+  last_digits_wrap(whole - 1, views.size)
+  last_digits_wrap(whole, views.size)
+  last_digits_wrap(whole + 1, views.size)
+  if misfit(views, value) == 0 {
+    perfect_value_is_near(views, angles, bad, value)
+    low = (first_sector(angles[0]) - Int(bad == 0)).floor_div(4)
+    high = (last_sector(angles[0]) + Int(bad == 0)).floor_div(4)
+    prove low == whole - 1 or low == whole or low == whole + 1
+    prove high == whole or high == whole + 1
+  } else {
+    count = true_count(views, angles)
+    true_value_fits(views, angles, bad)
+    prove fits_best(views, last_digits(count, views.size)) by {
+      unfold fits_best(views, value)
+      unfold fits_best(views, last_digits(count, views.size))
+    }
+
+    next_count_follows(count - 1, views.size)
+    prove count == whole or count == whole + 1
+  }
+}
+
+proof fn unclear_is_not_wrong(exposure: Exposure, thresholds: Thresholds, angle: Int, bad: Sensor) {
+  require every sensor: Sensor {
+    sensor == bad or is_healthy(exposure, sensor, angle, thresholds)
+  }
+
+  require not exposure.sees_slot(bad, thresholds), not exposure.sees_disk(bad, thresholds)
+
+  spec view = exposure.view(thresholds)
+  claim true_cost(view, angle) == 0
+
+  view_agrees(exposure, thresholds, angle, track_of(bad))
+  beam_has_one_edge(angle)
+  unclear_contradicts_nothing(
+    view,
+    slots_of(first_sector(angle)),
+    slots_of(last_sector(angle)),
+    bad,
+  )
+  unfold contradictions(view, first_sector(angle))
+  unfold contradictions(view, last_sector(angle))
+}
+
+proof fn unclear_contradicts_nothing(view: View, first: Tracks, last: Tracks, bad: Sensor) {
+  require agrees(view, first, last, track_of(bad)), (first ^ last).count_ones() <= 1
+  require not has_track(view.open, bad), not has_track(view.blocked, bad)
+  claim wrong_tracks(view, first).count_ones() == 0
+    or wrong_tracks(view, last).count_ones() == 0 by bits
+}
