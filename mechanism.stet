@@ -1,7 +1,7 @@
 // What the proofs of the rules assume of a real meter, and none of it is compiled. Angles are in
 // hundredths of a digit and never wrap around, so the lowest wheel's is the water that has passed.
 
-import ./disk { Sensor, Tracks, has_track, sectors_per_turn, slots }
+import ./disk { Sensor, Tracks, has_track, sectors_per_turn, sensors_per_wheel, slots }
 import ./sensing { Exposure, Thresholds }
 
 // How far a wheel has turned the next through a perfect gear: a digit for each trip from 9 to 0.
@@ -49,7 +49,7 @@ pub spec fn are_healthy_but(
   thresholds: Thresholds,
 ) -> Bool {
   angles.size == exposures.size and every wheel in 0..exposures.size {
-    every sensor: Sensor {
+    every sensor in 0..sensors_per_wheel {
       (wheel == bad_wheel and sensor == bad_sensor)
         or is_healthy(exposures[wheel], sensor, angles[wheel], thresholds)
     }

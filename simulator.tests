@@ -1,4 +1,5 @@
-import ./meterwheels { Refusal, read }
+import ./mechanism { are_geared, are_healthy_but }
+import ./meterwheels { Exposure, Refusal, Thresholds, read }
 
 fn Meter.angles(self) -> List<Int> { List.filled_by(@wheels, wheel => @angle(wheel) % 1000) }
 
@@ -47,4 +48,36 @@ test lamp_adds {
   :saturated      => (4095, 4095)
   :stuck_half_lit => (1000, 1000)
   :inverted       => (0, 2000)
+}
+
+fn Meter.exposures(take self) -> List<Exposure> {
+  wheels = @wheels
+  with Optics = take self {
+    Optics.power_on()
+    List.filled_by(wheels, wheel => {
+      dark_before = Optics.sample(wheel) else panic("the wheel is there")
+      Optics.lamps_on(wheel)
+      lit = Optics.sample(wheel) else panic("the wheel is there")
+      Optics.lamps_off(wheel)
+      Exposure {
+        dark_before,
+        lit,
+        dark_after: Optics.sample(wheel) else panic("the wheel is there"),
+      }
+    })
+  }
+}
+
+// The proofs would say nothing if no meter met their conditions.
+test "it's the kind of meter that the proofs of the rules assume" (seed: u32) {
+  var rng = random.new(seed)
+  var meter = Meter(4, rng.below(100) * 10.pow(rng.between(2, 6)) + rng.between(-150, 50), seed)
+  for edit play in meter.play {
+    play = if rng.chance(0.5) { rng.between(-20, 20) } else { 40 * rng.below(2) - 20 }
+  }
+
+  meter.stray_light = u16(rng.below(2500))
+  angles = List.filled_by(4, wheel => meter.angle(wheel))
+  exposures = meter.exposures()
+  claim are_geared(angles) and are_healthy_but(-1, -1, exposures, angles, Thresholds {})
 }
