@@ -4,11 +4,13 @@
 part proofs/readings
 
 import ./disk { Sector, Sensor, Tracks, Wheel, has_track, max_wheels, sectors_per_turn, slots }
-import ./gears { carried }
+import ./gears { carried, full_turn }
 import ./mechanism {
   are_geared, are_healthy_but, first_sector, is_healthy, last_sector, slots_of, turned,
 }
-import ./meterwheels { Exposure, Optics, Reading, Refusal, Thresholds, WheelCount, decode, read }
+import ./meterwheels {
+  Exposure, Optics, Reading, Refusal, Tally, Thresholds, WheelCount, decode, read,
+}
 import ./misfit {
   are_distant, contradictions, fits_best, follows, is_ambiguous, is_the_reading, misfit,
   misfit_from, position_of, value_count,
@@ -133,4 +135,27 @@ pub proof fn one_unclear_sensor_is_outvoted(
   one_wheel_is_bad(exposures, thresholds, angles, wheel, sensor)
   unclear_is_not_wrong(exposures[wheel], thresholds, angles[wheel], sensor)
   no_distant_tie(views_of(exposures, thresholds), angles, wheel)
+}
+
+// Rules 4 and 5. Say that a meter has been billed for some counts in all, and now reads as another
+// number of them, either of which may be past any number of rollovers. Then it's billed up to the
+// greater. So the total is never further from the water than a reading was, and errors don't add
+// up.
+pub fn total_follows_the_furthest_reading(
+  edit tally: Tally,
+  billed: Int,
+  counted: Int,
+  limit: Size?,
+) {
+  spec turn = full_turn(old tally.wheels)
+  spec most = limit else turn / 2
+  proved require tally.billed_to == billed.floor_mod(turn)
+
+  // It hasn't gone so far either way that it could have come round from the other side.
+  proved require most - turn < counted - billed <= min(most, turn - 2)
+
+  claim tally.total - old tally.total == max(billed, counted) - billed
+  claim tally.billed_to == max(billed, counted).floor_mod(turn)
+
+  _ = tally.record(counted.floor_mod(full_turn(tally.wheels)), limit) catch _ { return }
 }
