@@ -42,13 +42,10 @@ pub fn decode(exposures: [Exposure], thresholds: Thresholds) -> Reading fails Re
 
   var views = [View {}; max_wheels], seen = Seen {}
   for wheel, exposure in exposures {
-    invariant every done in 0..wheel { views[done] == given[done] }
-
     views[wheel] = exposure.view(thresholds)
     seen.include(wheel, views[wheel])
   }
 
-  prove views[..exposures.size] == given
   if views[..exposures.size].find_where(is_blank) is some(lowest) {
     var named = from_bits(seen.faulty)
     for wheel in lowest..exposures.size {

@@ -47,23 +47,10 @@ pub proof fn healthy_meter_reads_right(
     or value == angles[0].ceil_div(100).floor_mod(turn)
 
   views = views_of(exposures, thresholds)
-  prove every wheel in 0..views.size {
-    views[wheel].open != 0
-      and views[wheel].blocked != 0
-      and true_cost(views[wheel], angles[wheel]) <= 0
-      and pins_down(views[wheel], angles[wheel], 0)
-  } by {
-    wheel_is_seen(exposures[wheel], thresholds, angles[wheel], 0)
-  }
-
+  wheels_are_seen(exposures, thresholds, angles, -1, 0)
   best_values_are_near(views, angles, -1)
   no_distant_tie(views, angles, -1)
   last_digits_wrap(angles[0].floor_div(100), views.size)
-  last_digits_wrap(angles[0].ceil_div(100), views.size)
-  prove first_sector(angles[0]).floor_div(4) == angles[0].floor_div(100)
-    or first_sector(angles[0]).floor_div(4) == angles[0].ceil_div(100)
-  prove last_sector(angles[0]).floor_div(4) == angles[0].floor_div(100)
-    or last_sector(angles[0]).floor_div(4) == angles[0].ceil_div(100)
 }
 
 // Rule 2. If distant readings fit equally well, none is given.
@@ -104,7 +91,7 @@ pub proof fn one_bad_sensor_costs_one_count(
   }
 
   views = views_of(exposures, thresholds)
-  one_wheel_is_bad(exposures, thresholds, angles, wheel, sensor)
+  wheels_are_seen(exposures, thresholds, angles, wheel, sensor)
   prove every value in 0..turn {
     if is_the_reading(views, value) {
       value == (whole - 1).floor_mod(turn)
@@ -132,7 +119,7 @@ pub proof fn one_unclear_sensor_is_outvoted(
 
   claim decode(exposures, thresholds) succeeds
 
-  one_wheel_is_bad(exposures, thresholds, angles, wheel, sensor)
+  wheels_are_seen(exposures, thresholds, angles, wheel, sensor)
   unclear_is_not_wrong(exposures[wheel], thresholds, angles[wheel], sensor)
   no_distant_tie(views_of(exposures, thresholds), angles, wheel)
 }

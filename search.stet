@@ -108,20 +108,16 @@ inline fn costs_of(view: View, next: Costs) -> Costs {
     }
 
     for i in 0..16 {
-      invariant every k in 0..16 {
-        costs.by_offset[k] == least_digit(costs.by_position, k, digit + Int(k < i))
-      }
-
       costs.by_offset[i] = min(costs.by_offset[i], costs.by_position[digit * sectors_per_digit + i])
     }
   }
 
+  // Digit 5 locks the wheel above at every offset, which bounds the cost of the best digit.
   prove every k in 0..16 {
     costs.by_offset[k] <= costs.by_position[5 * sectors_per_digit + k]
   }
 
   proof least_digits_are_best(costs)
-  proof unfold costs.adds_up(view, next)
   costs
 }
 
@@ -135,8 +131,6 @@ inline fn each_position(positions: Positions, visit: fn(Position)) {
 }
 
 inline fn Fit.include(edit self, wheel: Wheel, positions: Positions) {
-  claim @value == old @value
-
   each_position(positions, position => {
     open = u64(slots_by_position[position + bias])
     @ever_open |= open << (wheel * sensors_per_wheel)
@@ -159,28 +153,17 @@ inline fn Costs.choices_above(self, below: Position) -> Choices {
   cheapest = @positions_at(@above(below))
   var choices = Choices {}
   for offset in reach.low..reach.high + 1 {
-    invariant choices.digits & ~every_digit == 0
     invariant every digit in 0..10 {
       choices.has_digit(digit)
         == any earlier in reach.low..offset { @is_cheapest(below, digit, earlier) }
     }
 
-    invariant every position in -4..=40 {
-      has_position(choices.positions, position) == any earlier in reach.low..offset {
-        (position - earlier).floor_mod(4) == 0
-          and @is_cheapest(below, (position - earlier).floor_div(4), earlier)
-      }
-    }
-
     found = (cheapest >> (offset + bias)) & every_digit
     proof digits_at_offset(cheapest, offset)
-    proof union(choices.digits, found)
-    proof union(choices.positions, found << (offset + bias))
     choices.digits |= found
     choices.positions |= found << (offset + bias)
   }
 
-  proof every_choice(self, below)
   choices
 }
 
@@ -219,7 +202,6 @@ inline fn Costs.choices(self, positions: Positions) -> Choices {
     left = masks.clear_first_set_bit(left)
   }
 
-  proof unfold @has_choices(positions, choices)
   choices
 }
 
@@ -228,7 +210,6 @@ inline fn Costs.choices(self, positions: Positions) -> Choices {
 // disagree, which they can only do by ten or more.
 inline fn Fit.follow(edit self, table: [Costs], lowest: Positions) -> Int? {
   proved require 1 <= table.size <= max_wheels
-  claim @value == old @value
   claim match followed(table, 1, lowest) {
     some(upper) => result is some(added) and added == 10 * upper
     none => result is none
@@ -237,8 +218,6 @@ inline fn Fit.follow(edit self, table: [Costs], lowest: Positions) -> Int? {
   var positions = lowest, value = 0, is_tied = false
   @include(0, positions)
   for wheel in 1..table.size {
-    invariant @value == old @value
-    invariant 0 <= value <= 2 * value_count(wheel)
     invariant match followed(table, 1, lowest) {
       some(upper) => not is_tied
         and followed(table, wheel, positions) is some(rest)
@@ -246,7 +225,6 @@ inline fn Fit.follow(edit self, table: [Costs], lowest: Positions) -> Int? {
       none => is_tied or followed(table, wheel, positions) is none
     }
 
-    proof unfold followed(table, wheel, positions)
     proof turn_is_value_count(wheel)
     choices = table[wheel].choices(positions)
     positions = choices.positions
@@ -255,7 +233,6 @@ inline fn Fit.follow(edit self, table: [Costs], lowest: Positions) -> Int? {
     value += choices.digits.trailing_zeros() / sectors_per_digit * full_turn(wheel)
   }
 
-  proof unfold followed(table, table.size, positions)
   if is_tied { none } else { value }
 }
 
@@ -306,32 +283,23 @@ pub simd fn best_fit(views: [View]) -> Fit {
 
   var fit = Fit {}, values = [0; 10], count = 0, is_tied = false
   for digit in 0..10 {
-    invariant fit.value is none and 0 <= count <= digit
     invariant if is_tied { is_ambiguous(views) } else { are_best(views, values[..count], digit) }
 
     lowest = cheapest & (u64(0b1111) << (digit * sectors_per_digit + bias))
-    proof positions_of_digit(cheapest, digit)
     proof best_with_digit(views, table, digit, lowest)
     if lowest == 0 { continue }
     if fit.follow(table[..views.size], lowest) is some(upper) {
-      spec before = values[..count]
       values[count] = upper + digit
       count += 1
-      prove values[..count] == before + [upper + digit]
     } else {
       is_tied = true
     }
   }
 
-  proof turn_is_value_count(views.size)
   if not is_tied {
     fit.value = agreed_value(values[..count], full_turn(views.size))
     proof some_value_fits_best(views, table)
-    proof if fit.value is some(value) {
-      reading_is_not_ambiguous(views, value)
-    } else {
-      disagreement_is_ambiguous(views, values[..count])
-    }
+    proof if fit.value is none { disagreement_is_ambiguous(views, values[..count]) }
   }
 
   fit

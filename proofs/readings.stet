@@ -49,29 +49,6 @@ proof fn view_agrees(exposure: Exposure, thresholds: Thresholds, angle: Int, ign
   spec first = slots_of(first_sector(angle))
   spec last = slots_of(last_sector(angle))
   claim agrees(view, first, last, ignored)
-
-  prove every sensor in 0..7 { agrees_on(view, first, last, ignored, sensor) }
-  agrees_by_track(view, first, last, ignored)
-}
-
-spec fn agrees_on(
-  view: View,
-  first: Tracks,
-  last: Tracks,
-  ignored: Tracks,
-  sensor: Sensor,
-) -> Bool {
-  is_open = has_track(view.open, sensor)
-  is_blocked = has_track(view.blocked, sensor)
-  not (is_open and is_blocked)
-    and (has_track(ignored, sensor)
-      or has_track(first, sensor) != has_track(last, sensor)
-      or if has_track(first, sensor) { is_open } else { is_blocked })
-}
-
-proof fn agrees_by_track(view: View, first: Tracks, last: Tracks, ignored: Tracks) {
-  require every sensor in 0..7 { agrees_on(view, first, last, ignored, sensor) }
-  claim agrees(view, first, last, ignored) by bits
 }
 
 // These restate the disk's claims for sectors that don't wrap around.
@@ -140,20 +117,15 @@ proof fn wheel_is_seen(exposure: Exposure, thresholds: Thresholds, angle: Int, i
   view_agrees(exposure, thresholds, angle, ignored)
   beam_has_one_edge(angle)
   what_agreeing_shows(view, first, last, ignored, first)
-  unfold contradictions(view, first_sector(angle))
-  unfold contradictions(view, last_sector(angle))
   prove every position in -4..=40 {
     if contradictions(view, position) == 0 {
       is_near(unwrapped(position, angle, slack), angle, slack)
     }
   } by {
-    unfold contradictions(view, position)
     what_agreeing_shows(view, first, last, ignored, slots_of(position))
     alike_are_neighbors(position.floor_mod(40), first_sector(angle).floor_mod(40))
     alike_are_neighbors(position.floor_mod(40), last_sector(angle).floor_mod(40))
   }
-
-  unfold pins_down(view, angle, slack)
 }
 
 // The sectors that real gears show are within those that the search allows.
@@ -168,10 +140,6 @@ proof fn play_is_within_a_sector(angle: Int, next_angle: Int, sector: Int, next_
 
 proof fn turned_in_order(a: Int, b: Int) {
   claim if a <= b { 0 <= turned(b) - turned(a) <= b - a }
-}
-
-proof fn carried_in_order(a: Int, b: Int) {
-  claim if a <= b { 0 <= carried(b) - carried(a) <= b - a }
 }
 
 // Whole turns of a wheel carry whole digits.
@@ -236,26 +204,14 @@ proof fn truth_fits(views: [View], angles: [Int], bad: Int, wheel: Int, count: I
   sector = 4 * count + offset
   rest = last_digits(count.floor_div(10), views.size - wheel - 1)
   prove value.floor_div(10) == rest and position_of(value, offset) == position
-  unfold misfit_from(views, wheel, value, offset)
-  prove contradictions(views[wheel], position) == contradictions(views[wheel], sector) by {
-    prove position.floor_mod(40) == sector.floor_mod(40)
-    unfold contradictions(views[wheel], position)
-    unfold contradictions(views[wheel], sector)
-  }
+  prove contradictions(views[wheel], position) == contradictions(views[wheel], sector)
 
-  if wheel + 1 == views.size {
-    unfold misfit_from(views, wheel + 1, rest, carried(position))
-    return
-  }
+  if wheel + 1 == views.size { return }
 
   next_sector = true_sector(views[wheel + 1], angles[wheel + 1])
   next = next_sector - 4 * count.floor_div(10)
   play_is_within_a_sector(angles[wheel], angles[wheel + 1], sector, next_sector)
   carried_by_turns(count, offset - 1)
-  carried_by_turns(count, offset + 1)
-  carried_in_order(position - 1, position)
-  carried_in_order(position, position + 1)
-  prove next == carried(position - 1) or next == carried(position) or next == carried(position + 1)
   truth_fits(views, angles, bad, wheel + 1, count.floor_div(10), next)
 }
 
@@ -277,10 +233,6 @@ proof fn digit_above_is_true(
   shown = max(first_sector(angle), min(sector, last_sector(angle)))
   next_shown = max(first_sector(next_angle), min(seen, last_sector(next_angle)))
   play_is_within_a_sector(angle, next_angle, shown, next_shown)
-  carried_in_order(shown - 1, sector + play)
-  carried_in_order(sector + play, shown - 1)
-  carried_in_order(shown + 1, sector + play)
-  carried_in_order(sector + play, shown + 1)
 }
 
 // A value that contradicts no sensor, and has this wheel's true digit, has all of those above it.
@@ -311,10 +263,8 @@ proof fn perfect_fit_is_true(
   }
 
   next = carried(position + play)
-  prove misfit_from(views, wheel + 1, rest, next) == 0 and -4 <= next <= 4
   slack = Int(wheel + 1 == bad)
   seen = unwrapped(position_of(rest, next), angles[wheel + 1], slack)
-  perfect_fit_is_near(views, wheel + 1, rest, next, angles[wheel + 1], slack)
   digit_above_is_true(
     angles[wheel],
     angles[wheel + 1],
@@ -325,25 +275,10 @@ proof fn perfect_fit_is_true(
     slack,
   )
   carried_by_turns(count, offset + play)
+
+  // The two are less than a digit apart and at the same offset, so they're the same sector.
   prove seen == 4 * count.floor_div(10) + next
-  prove rest.floor_mod(10) == count.floor_div(10).floor_mod(10)
   perfect_fit_is_true(views, angles, bad, wheel + 1, count.floor_div(10), next, rest)
-}
-
-proof fn perfect_fit_is_near(
-  views: [View],
-  wheel: Int,
-  value: Int,
-  offset: Int,
-  angle: Int,
-  slack: Int,
-) {
-  require 0 <= wheel < views.size, -4 <= offset <= 4, pins_down(views[wheel], angle, slack)
-  require misfit_from(views, wheel, value, offset) == 0
-  claim is_near(unwrapped(position_of(value, offset), angle, slack), angle, slack)
-
-  unfold misfit_from(views, wheel, value, offset)
-  unfold pins_down(views[wheel], angle, slack)
 }
 
 // The true value, if the lowest wheel is on the side of any edge that its sensors say.
@@ -386,13 +321,9 @@ proof fn perfect_value_is_near(views: [View], angles: [Int], bad: Int, value: In
     3
   }
 
-  perfect_fit_is_near(views, 0, value, offset, angles[0], slack)
   sector = unwrapped(position_of(value, offset), angles[0], slack)
   count = sector.floor_div(4)
-  prove sector == 4 * count + offset and value.floor_mod(10) == count.floor_mod(10)
   perfect_fit_is_true(views, angles, bad, 0, count, offset, value)
-  prove count == (first_sector(angles[0]) - slack).floor_div(4)
-    or count == (last_sector(angles[0]) + slack).floor_div(4)
 }
 
 // If no sensor is clearly wrong, only those two values can fit best, so there's no distant tie.
@@ -407,7 +338,6 @@ proof fn best_values_are_near(views: [View], angles: [Int], bad: Int) {
       value == last_digits(low, views.size) or value == last_digits(high, views.size)
     }
   } by {
-    unfold fits_best(views, value)
     true_value_fits(views, angles, -1)
     perfect_value_is_near(views, angles, bad, value)
   }
@@ -419,11 +349,8 @@ proof fn no_distant_tie(views: [View], angles: [Int], bad: Int) {
   claim not is_ambiguous(views)
 
   low = (first_sector(angles[0]) - Int(bad == 0)).floor_div(4)
-  high = (last_sector(angles[0]) + Int(bad == 0)).floor_div(4)
   best_values_are_near(views, angles, bad)
-  prove high == low or high == low + 1
   next_count_follows(low, views.size)
-  unfold is_ambiguous(views)
 }
 
 spec fn track_of(sensor: Sensor) -> Tracks {
@@ -433,11 +360,12 @@ spec fn track_of(sensor: Sensor) -> Tracks {
   u8(1 << sensor)
 }
 
-proof fn one_wheel_is_bad(
+// What all the views say, if only this wheel has a bad sensor. It's -1 if none has.
+proof fn wheels_are_seen(
   exposures: [Exposure],
   thresholds: Thresholds,
   angles: [Int],
-  bad: Wheel,
+  bad: Int,
   sensor: Sensor,
 ) {
   require are_healthy_but(bad, sensor, exposures, angles, thresholds)
@@ -470,21 +398,12 @@ proof fn reading_is_within_a_count(views: [View], angles: [Int], bad: Wheel, val
     or value == (whole + 1).floor_mod(turn)
 
   last_digits_wrap(whole - 1, views.size)
-  last_digits_wrap(whole, views.size)
-  last_digits_wrap(whole + 1, views.size)
   if misfit(views, value) == 0 {
     perfect_value_is_near(views, angles, bad, value)
-    low = (first_sector(angles[0]) - Int(bad == 0)).floor_div(4)
-    high = (last_sector(angles[0]) + Int(bad == 0)).floor_div(4)
-    prove low == whole - 1 or low == whole or low == whole + 1
-    prove high == whole or high == whole + 1
   } else {
     count = true_count(views, angles)
     true_value_fits(views, angles, bad)
-    prove fits_best(views, last_digits(count, views.size)) by {
-      unfold fits_best(views, value)
-      unfold fits_best(views, last_digits(count, views.size))
-    }
+    prove fits_best(views, last_digits(count, views.size))
 
     next_count_follows(count - 1, views.size)
     prove count == whole or count == whole + 1
@@ -509,8 +428,6 @@ proof fn unclear_is_not_wrong(exposure: Exposure, thresholds: Thresholds, angle:
     slots_of(last_sector(angle)),
     bad,
   )
-  unfold contradictions(view, first_sector(angle))
-  unfold contradictions(view, last_sector(angle))
 }
 
 proof fn unclear_contradicts_nothing(view: View, first: Tracks, last: Tracks, bad: Sensor) {

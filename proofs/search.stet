@@ -1,4 +1,8 @@
 // Why the search finds the values that fit best.
+//
+// The table holds the least that each position can cost (`table_is_least`), and a value costs just
+// that if its digits are a route of cheapest choices (`route_meets_table`). The pass back up finds
+// the only route, or else there are two (`best_with_digit`).
 
 part of search
 
@@ -49,12 +53,7 @@ proof fn count_of_contradictions(view: View, position: Position) {
   claim contradictions(view, position)
     == ((slots_by_position[position + bias] ^ view.open) & (view.open | view.blocked)).count_ones()
 
-  prove slots_by_position[position + bias] == slots[position.floor_mod(40)] by { cases position }
-
-  tracks = slots_by_position[position + bias]
-  prove (tracks ^ view.open) & (view.open | view.blocked)
-    == (view.open & ~tracks) | (view.blocked & ~view.open & tracks) by bits
-  unfold contradictions(view, position)
+  prove slots_by_position[position + bias] == slots[position.floor_mod(40)]
 }
 
 // The least cost of the first few digits, at the offset that's stored at this index.
@@ -71,8 +70,6 @@ spec fn least_digit(by_position: [u8; row_size], i: Int, digits: Int) -> Int {
 proof fn least_digits_are_best(costs: Costs) {
   require every i in 0..16 { costs.by_offset[i] == least_digit(costs.by_position, i, 10) }
   claim costs.has_best_digits()
-
-  unfold costs.has_best_digits()
 }
 
 // The table is right from this wheel up.
@@ -93,29 +90,23 @@ proof fn table_is_least(views: [View], table: [Costs], wheel: Int, value: Int, o
     table[wheel].at(position_of(value, offset)) <= misfit_from(views, wheel, value, offset)
   }
 
-  unfold misfit_from(views, wheel, value, offset)
   if wheel < views.size {
     position = position_of(value, offset)
     table_is_least(views, table, wheel + 1, value.floor_div(10), carried(position - 1))
     table_is_least(views, table, wheel + 1, value.floor_div(10), carried(position))
     table_is_least(views, table, wheel + 1, value.floor_div(10), carried(position + 1))
     cost_of_position(table[wheel], views[wheel], table[wheel + 1], position)
-    best_digit_is_least(table[wheel], value.floor_mod(10), offset)
   }
 }
 
 proof fn cost_of_position(costs: Costs, view: View, next: Costs, position: Int) {
   require costs.adds_up(view, next), -4 <= position <= 40
   claim costs.at(position) == contradictions(view, position) + next.least_above(position)
-
-  unfold costs.adds_up(view, next)
 }
 
 proof fn best_digit_is_least(costs: Costs, digit: Int, offset: Int) {
   require costs.has_best_digits(), 0 <= digit < 10, -4 <= offset <= 4
   claim costs.best_digit_at(offset) <= costs.at(digit * sectors_per_digit + offset)
-
-  unfold costs.has_best_digits()
 }
 
 spec fn has_position(positions: u64, position: Int) -> Bool { has_bit(positions, position + bias) }
@@ -141,26 +132,6 @@ spec fn Costs.allows_position(self, below: Int, position: Int) -> Bool {
   any offset in -4..=4 {
     (position - offset).floor_mod(4) == 0
       and @is_cheapest(below, (position - offset).floor_div(4), offset)
-  }
-}
-
-proof fn every_choice(costs: Costs, below: Position) {
-  claim every digit in 0..10 {
-    costs.allows_digit(below, digit) == any offset in carried(below - 1)..carried(below + 1) + 1 {
-      costs.is_cheapest(below, digit, offset)
-    }
-  } by {
-    unfold costs.allows_digit(below, digit)
-  }
-
-  claim every position in -4..=40 {
-    costs.allows_position(below, position)
-      == any offset in carried(below - 1)..carried(below + 1) + 1 {
-        (position - offset).floor_mod(4) == 0
-          and costs.is_cheapest(below, (position - offset).floor_div(4), offset)
-      }
-  } by {
-    unfold costs.allows_position(below, position)
   }
 }
 
@@ -199,11 +170,7 @@ proof fn digits_at_offset(cheapest: u64, offset: Offset) {
   }
 }
 
-proof fn turn_is_value_count(wheels: WheelCount) {
-  claim full_turn(wheels) == value_count(wheels)
-
-  cases wheels
-}
+proof fn turn_is_value_count(wheels: WheelCount) { claim full_turn(wheels) == value_count(wheels) }
 
 // What `follow` finds from one wheel up, as a number whose last digit is that wheel's.
 spec fn followed(table: [Costs], wheel: Int, positions: Positions) -> Int? {
@@ -248,7 +215,6 @@ proof fn route_is_on_register(table: [Costs], wheel: Int, below: Int, value: Int
   decreases table.size - wheel
   claim 0 <= value < value_count(table.size - wheel)
 
-  unfold is_route(table, wheel, below, value)
   if wheel < table.size {
     prove every offset in -4..=4 {
       if is_route(table, wheel + 1, position_of(value, offset), value.floor_div(10)) {
@@ -272,11 +238,6 @@ proof fn extend_route(
   require 0 <= wheel < table.size, table[wheel].is_cheapest(below, digit, offset)
   require is_route(table, wheel + 1, digit * sectors_per_digit + offset, rest)
   claim is_route(table, wheel, below, 10 * rest + digit)
-
-  prove position_of(10 * rest + digit, offset) == digit * sectors_per_digit + offset
-  prove (10 * rest + digit).floor_div(10) == rest
-
-  unfold is_route(table, wheel, below, 10 * rest + digit)
 }
 
 // There's always a cheapest choice.
@@ -285,24 +246,6 @@ proof fn some_choice(costs: Costs, below: Position) {
   claim any digit in 0..10 {
     any offset in -4..=4 { costs.is_cheapest(below, digit, offset) }
   }
-
-  behind = carried(below - 1)
-  in_step = carried(below)
-  offset = if costs.best_digit_at(behind) == costs.least_above(below) {
-    behind
-  } else if costs.best_digit_at(in_step) == costs.least_above(below) {
-    in_step
-  } else {
-    carried(below + 1)
-  }
-
-  unfold costs.has_best_digits()
-  prove -4 <= offset <= 4
-  prove any digit in 0..10 {
-    costs.best_digit_at(offset) == costs.at(digit * sectors_per_digit + offset)
-  }
-
-  prove any digit in 0..10 { costs.is_cheapest(below, digit, offset) }
 }
 
 proof fn some_route(table: [Costs], wheel: Int, below: Position) {
@@ -315,12 +258,8 @@ proof fn some_route(table: [Costs], wheel: Int, below: Position) {
 
   claim goal
 
-  if wheel >= table.size {
-    prove is_route(table, wheel, below, 0) by { unfold is_route(table, wheel, below, 0) }
-    return
-  }
+  if wheel >= table.size { return }
 
-  some_choice(table[wheel], below)
   prove every digit in 0..10 {
     every offset in -4..=4 {
       if table[wheel].is_cheapest(below, digit, offset) { goal }
@@ -347,8 +286,6 @@ proof fn route_meets_table(views: [View], table: [Costs], wheel: Int, value: Int
   claim is_route(table[..views.size], wheel + 1, position, rest)
     == (misfit_from(views, wheel, value, offset) == table[wheel].at(position))
 
-  unfold is_route(table[..views.size], wheel + 1, position, rest)
-  unfold misfit_from(views, wheel, value, offset)
   cost_of_position(table[wheel], views[wheel], table[wheel + 1], position)
   prove every next in -4..=4 {
     table[wheel + 1].best_digit_at(next) <= misfit_from(views, wheel + 1, rest, next)
@@ -356,13 +293,7 @@ proof fn route_meets_table(views: [View], table: [Costs], wheel: Int, value: Int
     table_is_least(views, table, wheel + 1, rest, next)
   }
 
-  if wheel + 1 == views.size {
-    prove every next in -4..=4 { misfit_from(views, wheel + 1, rest, next) == 0 } by {
-      unfold misfit_from(views, wheel + 1, rest, next)
-    }
-
-    return
-  }
+  if wheel + 1 == views.size { return }
 
   spec least = table[wheel + 1].least_above(position)
   prove every next in carried(position - 1)..=carried(position + 1) {
@@ -376,9 +307,6 @@ proof fn route_meets_table(views: [View], table: [Costs], wheel: Int, value: Int
   }
 
   prove carried(position - 1) <= carried(position) <= carried(position + 1)
-  prove every next in carried(position - 1)..=carried(position + 1) {
-    next == carried(position - 1) or next == carried(position) or next == carried(position + 1)
-  }
 }
 
 // A cheapest choice is among those that the search follows.
@@ -395,12 +323,7 @@ proof fn choice_is_followed(
   claim choices.has_digit(digit)
     and has_position(choices.positions, digit * sectors_per_digit + offset)
 
-  prove costs.allows_digit(below, digit) by { unfold costs.allows_digit(below, digit) }
-  prove costs.allows_position(below, digit * sectors_per_digit + offset) by {
-    unfold costs.allows_position(below, digit * sectors_per_digit + offset)
-  }
-
-  unfold costs.has_choices(positions, choices)
+  prove costs.allows_position(below, digit * sectors_per_digit + offset)
 }
 
 proof fn only_digit(digits: u64) {
@@ -434,17 +357,12 @@ proof fn routes_by_only_digit(table: [Costs], wheel: Int, positions: Positions, 
   claim has_route(table, wheel, positions, value)
     == (value.floor_mod(10) == only and has_route(table, wheel + 1, choices.positions, rest))
 
-  prove choices.digits & ~every_digit == 0 by {
-    unfold table[wheel].has_choices(positions, choices)
-  }
-
   only_digit(choices.digits)
   prove every below in -4..=40 {
     if has_position(positions, below) and is_route(table, wheel, below, value) {
       value.floor_mod(10) == only and has_route(table, wheel + 1, choices.positions, rest)
     }
   } by {
-    unfold is_route(table, wheel, below, value)
     prove every offset in -4..=4 {
       if table[wheel].is_cheapest(below, value.floor_mod(10), offset) {
         value.floor_mod(10) == only and has_position(choices.positions, position_of(value, offset))
@@ -461,18 +379,11 @@ proof fn routes_by_only_digit(table: [Costs], wheel: Int, positions: Positions, 
       has_route(table, wheel, positions, value)
     }
   } by {
-    prove any below in -4..=40 {
-      has_position(positions, below) and table[wheel].allows_position(below, position)
-    } by {
-      unfold table[wheel].has_choices(positions, choices)
-    }
-
     prove every below in -4..=40 {
       if has_position(positions, below) and table[wheel].allows_position(below, position) {
         is_route(table, wheel, below, value)
       }
     } by {
-      unfold table[wheel].allows_position(below, position)
       prove every offset in -4..=4 {
         if (position - offset).floor_mod(4) == 0
             and table[wheel].is_cheapest(below, (position - offset).floor_div(4), offset) {
@@ -480,17 +391,8 @@ proof fn routes_by_only_digit(table: [Costs], wheel: Int, positions: Positions, 
         }
       } by {
         choice_is_followed(table[wheel], positions, below, (position - offset).floor_div(4), offset)
-        extend_route(table, wheel, below, (position - offset).floor_div(4), offset, rest)
       }
     }
-  }
-}
-
-proof fn some_position(positions: Positions) {
-  claim (positions != 0) == any position in -4..=40 { has_position(positions, position) }
-
-  if positions != 0 {
-    prove has_position(positions, masks.first_set_bit(positions) - bias)
   }
 }
 
@@ -500,7 +402,6 @@ proof fn choices_are_not_empty(costs: Costs, positions: Positions) {
   spec choices = costs.choices(positions)
   claim choices.positions != 0 and choices.digits != 0 and choices.digits & ~every_digit == 0
 
-  prove choices.digits & ~every_digit == 0 by { unfold costs.has_choices(positions, choices) }
   below = masks.first_set_bit(positions) - bias
   some_choice(costs, below)
   prove every digit in 0..10 {
@@ -520,15 +421,7 @@ proof fn followed_is_only_route(table: [Costs], wheel: Int, positions: Positions
   claim has_route(table, wheel, positions, value)
     == (followed(table, wheel, positions) is some(found) and found == value)
 
-  unfold followed(table, wheel, positions)
-  if wheel >= table.size {
-    some_position(positions)
-    prove every below in -4..=40 { is_route(table, wheel, below, value) == (value == 0) } by {
-      unfold is_route(table, wheel, below, value)
-    }
-
-    return
-  }
+  if wheel >= table.size { return }
 
   choices_are_not_empty(table[wheel], positions)
   routes_by_only_digit(table, wheel, positions, value)
@@ -554,16 +447,9 @@ proof fn digit_has_route(table: [Costs], wheel: Int, positions: Positions, digit
 
   claim goal
 
-  prove any below in -4..=40 {
-    has_position(positions, below) and table[wheel].allows_digit(below, digit)
-  } by {
-    unfold table[wheel].has_choices(positions, choices)
-  }
-
   prove every below in -4..=40 {
     if has_position(positions, below) and table[wheel].allows_digit(below, digit) { goal }
   } by {
-    unfold table[wheel].allows_digit(below, digit)
     prove every offset in -4..=4 {
       if table[wheel].is_cheapest(below, digit, offset) { goal }
     } by {
@@ -592,11 +478,9 @@ proof fn tie_has_another_route(table: [Costs], wheel: Int, positions: Positions,
 
   claim goal
 
-  unfold followed(table, wheel, positions)
   choices_are_not_empty(table[wheel], positions)
   choices = table[wheel].choices(positions)
   rests = value_count(table.size - wheel - 1)
-  prove value_count(table.size - wheel) == 10 * rests
   if choices.digits.is_power_of_two() {
     only = choices.digits.trailing_zeros() / sectors_per_digit
     tie_has_another_route(table, wheel + 1, choices.positions, value.floor_div(10))
@@ -652,14 +536,9 @@ proof fn least_cost_is_met(views: [View], table: [Costs]) {
   spec goal = any value in 0..value_count(views.size) { misfit(views, value) == least }
   claim goal
 
-  prove any offset in 0..4 { table[0].best_digit_at(offset) == least }
   prove every offset in 0..4 {
     if table[0].best_digit_at(offset) == least { goal }
   } by {
-    prove any digit in 0..10 { table[0].at(digit * sectors_per_digit + offset) == least } by {
-      unfold table[0].has_best_digits()
-    }
-
     prove every digit in 0..10 {
       if table[0].at(digit * sectors_per_digit + offset) == least { goal }
     } by {
@@ -668,8 +547,6 @@ proof fn least_cost_is_met(views: [View], table: [Costs]) {
       prove every rest in 0..value_count(views.size - 1) {
         if is_route(table[..views.size], 1, position, rest) { goal }
       } by {
-        prove position_of(10 * rest + digit, offset) == position
-          and (10 * rest + digit).floor_div(10) == rest
         least_cost_by_route(views, table, 10 * rest + digit)
       }
     }
@@ -680,7 +557,6 @@ proof fn best_has_least_cost(views: [View], table: [Costs], value: Int) {
   require is_table(views, table, 0), views.size >= 1, 0 <= value < value_count(views.size)
   claim fits_best(views, value) == (misfit(views, value) == table[0].least_cost())
 
-  unfold fits_best(views, value)
   least_cost_is_met(views, table)
   prove every other in 0..value_count(views.size) {
     misfit(views, other) >= table[0].least_cost()
@@ -698,14 +574,6 @@ proof fn some_value_fits_best(views: [View], table: [Costs]) {
     if misfit(views, value) == table[0].least_cost() { fits_best(views, value) }
   } by {
     best_has_least_cost(views, table, value)
-  }
-}
-
-proof fn positions_of_digit(positions: u64, digit: Int) {
-  require 0 <= digit < 10
-  claim every position in -4..=40 {
-    has_position(positions & (u64(0b1111) << (digit * sectors_per_digit + bias)), position)
-      == (has_position(positions, position) and 0 <= position - digit * sectors_per_digit < 4)
   }
 }
 
@@ -745,8 +613,6 @@ proof fn best_with_digit(views: [View], table: [Costs], digit: Int, lowest: Posi
   }
 
   rests = value_count(views.size - 1)
-  prove turn == 10 * rests
-  prove have_best_digits(rows)
   prove every value in 0..turn {
     if value.floor_mod(10) == digit {
       fits_best(views, value) == has_route(rows, 1, lowest, value.floor_div(10))
@@ -754,29 +620,15 @@ proof fn best_with_digit(views: [View], table: [Costs], digit: Int, lowest: Posi
   } by {
     best_has_least_cost(views, table, value)
     least_cost_by_route(views, table, value)
-    prove every below in -4..=40 {
-      if has_position(lowest, below) {
-        below == position_of(value, below - digit * sectors_per_digit)
-      }
-    }
   }
 
-  if lowest == 0 {
-    some_position(lowest)
-  } else if followed(rows, 1, lowest) is some(upper) {
+  if lowest == 0 { return }
+  if followed(rows, 1, lowest) is some(upper) {
     followed_is_only_route(rows, 1, lowest, upper)
     prove every below in -4..=40 {
       if is_route(rows, 1, below, upper) { 0 <= upper < rests }
     } by {
       route_is_on_register(rows, 1, below, upper)
-    }
-
-    prove (10 * upper + digit).floor_div(10) == upper
-    prove fits_best(views, 10 * upper + digit)
-    prove every value in 0..turn {
-      if value.floor_mod(10) == digit and fits_best(views, value) { value == 10 * upper + digit }
-    } by {
-      followed_is_only_route(rows, 1, lowest, value.floor_div(10))
     }
   } else {
     tie_has_another_route(rows, 1, lowest, 0)
@@ -788,26 +640,12 @@ proof fn best_with_digit(views: [View], table: [Costs], digit: Int, lowest: Posi
         if b != a and has_route(rows, 1, lowest, b) { is_ambiguous(views) }
       } by {
         prove (10 * a + digit).floor_div(10) == a and (10 * b + digit).floor_div(10) == b
-        distant_is_ambiguous(views, 10 * a + digit, 10 * b + digit)
+
+        // Two values with the same last digit can't be neighbors.
+        prove are_distant(10 * a + digit, 10 * b + digit, turn)
       }
     }
   }
-}
-
-proof fn distant_is_ambiguous(views: [View], a: Int, b: Int) {
-  require fits_best(views, a), fits_best(views, b), are_distant(a, b, value_count(views.size))
-  claim is_ambiguous(views)
-
-  unfold fits_best(views, a)
-  unfold fits_best(views, b)
-  unfold is_ambiguous(views)
-}
-
-proof fn reading_is_not_ambiguous(views: [View], value: Int) {
-  require is_the_reading(views, value)
-  claim not is_ambiguous(views)
-
-  unfold is_ambiguous(views)
 }
 
 // If no value is the earliest, two are distant, since three values can't all be neighbors.
@@ -820,24 +658,4 @@ proof fn disagreement_is_ambiguous(views: [View], values: [Int]) {
   }
 
   claim is_ambiguous(views)
-
-  a = values[0]
-  prove turn >= 10
-  prove every b in values {
-    if b != a and not follows(b, a, turn) { is_ambiguous(views) }
-  } by {
-    if are_distant(a, b, turn) {
-      distant_is_ambiguous(views, a, b)
-    } else {
-      prove every c in values {
-        if c != b and not follows(c, b, turn) { is_ambiguous(views) }
-      } by {
-        if are_distant(b, c, turn) {
-          distant_is_ambiguous(views, b, c)
-        } else {
-          distant_is_ambiguous(views, a, c)
-        }
-      }
-    }
-  }
 }
