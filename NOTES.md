@@ -1,18 +1,20 @@
 # Notes
 
 ## Open questions about the spec
-- **How many is "a few" sensors?** Each wheel has seven. Fewer could tell the positions apart, but
-  then one speck of dirt could turn a digit into another valid digit, and nothing would show it.
-- **How far apart are "distant" readings?** More than one count of the lowest wheel, going round the
-  register, so 999 and 000 are neighbors.
-- **Is a lower reading a rollover, or a meter that ran backward?** The wheels can't say. It's taken
-  as a rollover if that means no more water than the caller's limit, which is half a turn of the
-  register unless they give one.
 - **Which of rules 4 and 5 wins when the limit is nearly a whole turn?** A sensor that's only
   sometimes bad can put a reading two counts behind the last, as when 125.89 reads as 126 and then
   125.85 as 124. That looks the same as a whole turn less two counts. The default limit refuses it,
   and so does any that's at least three counts short of a turn. A larger limit is believed, so that
   water is billed. Should a tally refuse it whatever the limit?
+- **How many is "a few" sensors?** Each wheel has seven. Fewer could tell the positions apart, but
+  then one speck of dirt could turn a digit into another valid digit, and nothing would show it.
+- **How far apart are "distant" readings?** More than one count of the lowest wheel, going round the
+  register, so 999 and 000 are neighbors.
+- **What is rule 3's "one count" measured from?** From the last value that the lowest wheel reached.
+  So with one bad sensor, 125.85 can read as 124, which is nearly two counts short of the water.
+- **Is a lower reading a rollover, or a meter that ran backward?** The wheels can't say. It's taken
+  as a rollover if that means no more water than the caller's limit, which is half a turn of the
+  register unless they give one.
 
 ## Rules that must always hold
 1. With healthy sensors, my meter reads as the value just before or just after where its wheels
@@ -37,4 +39,6 @@
 - A reading that has suspects can still be billed.
 - After a meter runs backward, a tally bills nothing until the register passes the value that was
   last billed. A meter that's replaced needs a new tally.
+- A tally's limit applies to the readings and not to the water. With one bad sensor, two readings
+  can be up to three counts further apart than the water that passed between them.
 - A tally can't see a whole turn of the register between two readings.

@@ -50,31 +50,65 @@ digit ahead of that wheel or behind it. That play can add up from one wheel to t
 sampled in turn, so any movement between one wheel's samples and the next's counts as play.
 
 ## What's proved
+These hold for one to nine wheels and any thresholds, and proved.stet states the main ones.
+
+**Readings**
+- A meter with healthy sensors is always read, as the value just before or just after its lowest
+  wheel's position. That covers every point of a carry or a rollover, and any mix of play.
+- Whatever levels one bad sensor gives, a read is refused, or is within one count of the last value
+  that the lowest wheel reached. So 125.85 reads as 124, 125 or 126. If that sensor gives no clear
+  verdict, as when it's saturated or stuck half lit, the read isn't refused.
+- For any levels at all, a reading is a value that contradicts the fewest sensors, and any other
+  that does is one count later. `decode` refuses if two distant values tie, on whichever wheel they
+  differ, or if a wheel has no sensor that's clearly lit or none that's clearly dark. It refuses
+  nothing else.
+- A sensor only counts as seeing a slot, or solid disk, if that holds against both dark samples,
+  and the stray light held still and left room for the lamp.
+
+The first two assume the meter in mechanism.stet: play of up to a fifth of a digit, beams a
+twentieth of a digit wide, and one position for each wheel during its own three samples. A sensor is
+healthy if it's past the threshold whenever a slot or solid disk fills its beam. No proof can show
+that your hardware is like that. The third uses misfit.stet's count of contradicted sensors.
+
+**The burst**
 - A read switches the power on once and off once, and only samples or lights a wheel in between. It
   takes at most three times as many samples as there are wheels, lights one wheel at a time, and
   leaves none lit, even if a sample fails. A failed sample never leads to a reading.
+- It samples each wheel dark, lit and dark, and then gives `decode`'s answer for those levels and
+  your thresholds. So what's proved of `decode` holds of `read`.
+- No levels make `decode` or `read` panic. Your `Optics` still can, and the burst is then cut short
+  without switching anything off. `decode` always ends, and never uses the heap.
+
+**Billing**
 - A tally adds exactly the water between two values, across a rollover too, provided that it's
   within the limit and at least two counts short of a whole turn. It never goes back, a value one
   count behind adds nothing, and a value that it rejects changes nothing.
-- Neighboring sectors of the disk differ in one track, and all other pairs in at least two.
-- Steady stray light doesn't change a sensor's verdict while it leaves room for the lamp. A sensor
-  that's no brighter with its lamp on never gets the verdict that it faces a slot.
-- Given the values that fit best, one is chosen only if the rest are equal to it or one count later.
-  Finding those values, and noticing a tie in the upper wheels, is only tested.
-- `decode` always ends, and never uses the heap.
+- A value that's further behind adds nothing either, unless the limit reaches round the register to
+  it. Within those bounds the total follows the furthest reading so far, so errors don't add up.
 
 ## What's only tested
-- The search gives the same answers and ties as a plain version that tries every combination.
-- With healthy sensors, a reading is the value just before or just after the wheels' position, with
-  no suspects. The tests step through carries of every length by hundredths of a digit.
-- With one bad sensor, a read is refused or is within one count. A saturated sensor never causes a
-  refusal. A dead lamp or a light leak causes one in about a fifth of a six-wheel meter's positions,
-  and that sensor is then among the suspects.
+- Which sensors are named as suspects. A healthy meter has none. With one bad sensor, a refusal
+  names it, and the simulator has six kinds of fault to try that on. The search's part in this is
+  compared with a plain version that tries every combination.
+- Readings and a tally together. Through many rollovers, the total stays within a count of the water
+  with one bad sensor, even one that comes and goes, and is right again at a healthy reading.
+- That the simulator is a meter of the kind that the proofs assume, and that a meter whose wheels
+  turn during the burst reads as a value that it passed.
+- The wording of refusals and errors.
 
-Two bad sensors on a wheel can give a wrong reading, and so can two on different wheels during a
-carry. A fault that passes for the next sector can't be seen, and may leave a healthy sensor on a
-slot's edge named in its place. Indexes, sums and `decode`'s number of wheels are checked at run
-time where they aren't proved.
+`decode`'s number of wheels, `Thresholds`' order and the size of a tally's total are checked at run
+time, as are the simulator's sums.
+
+## What can still go wrong
+- Two bad sensors on a wheel can give a wrong reading, and so can two on different wheels during a
+  carry.
+- A dead lamp or a light leak causes a refusal in about a fifth of a six-wheel meter's positions,
+  and an inverted sensor in about two fifths.
+- A fault that passes for the next sector can't be seen, and may leave a healthy sensor on a slot's
+  edge named in its place.
+- A sensor that's only sometimes bad can put a reading two counts behind the last, which `record`
+  rejects. But **if you give it a limit within two counts of a whole turn, or more, that's billed as
+  a rollover.**
 
 ## Speed
 On one desktop core, decoding nine wheels takes about 0.4 µs, and 2.5 µs when most sensors are
