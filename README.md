@@ -91,7 +91,8 @@ that your hardware is like that. The third uses misfit.stet's count of contradic
   names it, and the simulator has six kinds of fault to try that on. The search's part in this is
   compared with a plain version that tries every combination.
 - Readings and a tally together. Through many rollovers, the total stays within a count of the water
-  with one bad sensor, even one that comes and goes, and is right again at a healthy reading.
+  with one bad sensor, even one that comes and goes. It's exact again once the sensor is mended and
+  the meter has moved on to a whole count.
 - That the simulator is a meter of the kind that the proofs assume, and that a meter whose wheels
   turn during the burst reads as a value that it passed.
 - The wording of refusals and errors.
