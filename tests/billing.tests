@@ -100,3 +100,15 @@ test "a reading that's a count early and then a count late isn't billed as a rol
   expect tally.record(124, limit: 997) fails :over_limit(998)
   expect tally.record(127) == 1 and tally.total == 7
 }
+
+test "a meter that stands still isn't billed for a turn, however large the limit" {
+  var meter = Meter(3, 125_70), tally = Tally(3, 120)
+  meter.faults[(0, 3)] = :light_leak
+  expect value_on(meter) == 126 and tally.record(126) == 6
+
+  meter.faults.clear()
+  meter.faults[(0, 5)] = :light_leak
+  expect value_on(meter) == 124
+  expect tally.record(124, limit: each(998, 999, 1000, 1_296_000)) fails :over_limit(998)
+  expect tally.record(127) == 1 and tally.total == 7
+}
