@@ -146,3 +146,31 @@ pub fn total_follows_the_furthest_reading(
 
   _ = tally.record(counted.floor_mod(full_turn(tally.wheels)), limit) catch _ { return }
 }
+
+// Rule 5, from the sensors to the bill. Whatever the limit, and whichever one sensor is bad this
+// time, a total that's no more than a count ahead of the water stays so.
+pub fn bill_never_outruns_the_water(
+  edit tally: Tally,
+  billed: Int,
+  limit: Size?,
+  exposures: [Exposure],
+  thresholds: Thresholds,
+  angles: [Int],
+  wheel: Wheel,
+  sensor: Sensor,
+) {
+  proved require exposures.size == tally.wheels, are_geared(angles)
+  proved require are_healthy_but(wheel, sensor, exposures, angles, thresholds)
+
+  spec turn = full_turn(old tally.wheels)
+  spec whole = angles[0].floor_div(100)
+  proved require tally.billed_to == billed.floor_mod(turn), billed <= whole + 1
+
+  // What's required of `billed` holds again afterward, so this covers any number of reads.
+  claim billed + tally.total - old tally.total <= whole + 1
+  claim tally.billed_to == (billed + tally.total - old tally.total).floor_mod(turn)
+
+  proof one_bad_sensor_costs_one_count(exposures, thresholds, angles, wheel, sensor)
+  reading = decode(exposures, thresholds) catch _ { return }
+  _ = tally.record(reading.value, limit) catch _ { return }
+}
