@@ -1,11 +1,11 @@
 # Notes
 
 ## Open questions about the spec
-- **Which of rules 4 and 5 wins when the limit is nearly a whole turn?** A sensor that's only
-  sometimes bad can put a reading two counts behind the last, as when 125.89 reads as 126 and then
-  125.85 as 124. That looks the same as a whole turn less two counts. The default limit refuses it,
-  and so does any that's at least three counts short of a turn. A larger limit is believed, so that
-  water is billed. Should a tally refuse it whatever the limit?
+- **Which of rules 4 and 5 wins when nearly a whole turn may have passed?** Rule 5. One bad sensor
+  can put a reading two counts behind the last, which looks the same as a turn less two counts. So
+  whatever the limit, a tally refuses that, and takes a turn less one count for no water at all.
+  If that much really passed, the park loses it. Believing the limit could bill a resident for a
+  turn that never passed.
 - **How many is "a few" sensors?** Each wheel has seven. Fewer could tell the positions apart, but
   then one speck of dirt could turn a digit into another valid digit, and nothing would show it.
 - **How far apart are "distant" readings?** More than one count of the lowest wheel, going round the

@@ -37,7 +37,7 @@ fn main() {
 | `read(wheels, thresholds)` | Reads one to nine wheels in one burst of power. It returns a `Reading`, or fails with a `Refusal`, and both name the suspects. |
 | `decode(exposures, thresholds)` | Does the same with levels that you sampled yourself. |
 | `Thresholds` | The levels that mean a slot, solid disk and saturation. The defaults suit a 12-bit converter. |
-| `Tally.record(value, limit)` | Adds the water that passed since the last reading, and returns it. It fails if that's over the limit, which is half a turn of the register by default. |
+| `Tally.record(value, limit)` | Adds the water that passed since the last reading, and returns it. It fails if that's over the limit, which is half a turn of the register by default, and never more than three counts short of a whole one. |
 | `simulator.Meter` | A meter with play in its gears, stray light, noise and faults. |
 
 Wheel 0 is the lowest, and values are in counts of that wheel. demo/main.stet takes a meter through
@@ -81,18 +81,20 @@ that your hardware is like that. The third uses misfit.stet's count of contradic
 
 **Billing**
 - A tally adds exactly the water between two values, across a rollover too, provided that it's
-  within the limit and at least two counts short of a whole turn. It never goes back, a value one
-  count behind adds nothing, and a value that it rejects changes nothing.
+  within the limit. It never goes back, a value one or two counts behind adds nothing, and a value
+  that it rejects changes nothing.
 - A value that's further behind adds nothing either, unless the limit reaches round the register to
   it. Within those bounds the total follows the furthest reading so far, so errors don't add up.
+- Whatever the limit, the total never gets more than a count ahead of the water, even if a different
+  sensor is bad at each read. This assumes the same meter, and that it doesn't run backward.
 
 ## What's only tested
 - Which sensors are named as suspects. A healthy meter has none. With one bad sensor, a refusal
   names it, and the simulator has six kinds of fault to try that on. The search's part in this is
   compared with a plain version that tries every combination.
-- Readings and a tally together. Through many rollovers, the total stays within a count of the water
-  with one bad sensor, even one that comes and goes. It's exact again once the sensor is mended and
-  the meter has moved on to a whole count.
+- That the total doesn't fall behind the water. Through many rollovers, it stays within a count with
+  one bad sensor, even one that comes and goes. It's exact again once the sensor is mended and the
+  meter has moved on to a whole count.
 - That the simulator is a meter of the kind that the proofs assume, and that a meter whose wheels
   turn during the burst reads as a value that it passed.
 - The wording of refusals and errors.
@@ -108,8 +110,8 @@ time, as are the simulator's sums.
 - A fault that passes for the next sector can't be seen, and may leave a healthy sensor on a slot's
   edge named in its place.
 - A sensor that's only sometimes bad can put a reading two counts behind the last, which `record`
-  rejects. But **if you give it a limit within two counts of a whole turn, or more, that's billed as
-  a rollover.**
+  rejects. A meter that really runs back further is billed as a rollover if the limit reaches round
+  to it, so **keep the limit well short of a whole turn.**
 
 ## Speed
 On one desktop core, decoding nine wheels takes about 0.4 µs, and 2.5 µs when most sensors are

@@ -135,11 +135,11 @@ pub fn total_follows_the_furthest_reading(
   limit: Size?,
 ) {
   spec turn = full_turn(old tally.wheels)
-  spec most = limit else turn / 2
+  spec most = min(limit else turn / 2, turn - 3)
   proved require tally.billed_to == billed.floor_mod(turn)
 
   // It hasn't gone so far either way that it could have come round from the other side.
-  proved require most - turn < counted - billed <= min(most, turn - 2)
+  proved require most - turn < counted - billed <= most
 
   claim tally.total - old tally.total == max(billed, counted) - billed
   claim tally.billed_to == max(billed, counted).floor_mod(turn)

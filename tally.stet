@@ -39,17 +39,15 @@ pub fn Tally.new(wheels: WheelCount, billed_to: Int, total: Size = 0) -> Tally f
 //
 // The limit is the most that could have passed since the last reading. It's all that tells a
 // rollover from a meter that ran backward, and it's half a turn of the register unless you give it.
-// Keep it at least three counts short of a whole turn, since a sensor that's sometimes bad can put
-// a reading two counts behind the last.
+// No limit counts for more than three short of a whole turn, since one bad sensor can put a reading
+// two counts behind the last.
 pub fn Tally.record(edit self, value: Int, limit: Size? = none) -> Int fails TallyError {
   spec turn = full_turn(old @wheels)
-  spec most = limit else turn / 2
+  spec most = min(limit else turn / 2, turn - 3)
 
   // Whatever amount brought the register to this value, that's what is billed.
-  claim every passed in 0..turn - 1 {
-    if passed <= most and value == (old @billed_to + passed) % turn {
-      succeeds and result == passed
-    }
+  claim every passed in 0..=most {
+    if value == (old @billed_to + passed) % turn { succeeds and result == passed }
   }
 
   // A wheel on an edge can read one count back, and that costs nothing.
@@ -76,7 +74,7 @@ pub fn Tally.record(edit self, value: Int, limit: Size? = none) -> Int fails Tal
   if not (0 <= value < counts) { fail :off_register(value) }
   usage = if value >= @billed_to { value - @billed_to } else { value + counts - @billed_to }
   if usage == counts - 1 { return 0 }
-  if usage > (limit else counts / 2) { fail :over_limit(usage) }
+  if usage > min(limit else counts / 2, counts - 3) { fail :over_limit(usage) }
   @billed_to = value
   @total += usage
   usage

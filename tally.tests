@@ -23,7 +23,8 @@ test "the limit is half a turn unless it's given" {
   expect tally.record(401) fails :over_limit(501)
   expect tally.record(400) == 500
   expect tally.record(411, limit: 10) fails :over_limit(11)
-  expect tally.record(398, limit: 998) == 998
+  expect tally.record(398, limit: 998) fails :over_limit(998)
+  expect tally.record(397, limit: 998) == 997
 }
 
 test "a value that the wheels can't show is refused" {
