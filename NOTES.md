@@ -6,6 +6,9 @@
   whatever the limit, a tally refuses that, and takes a turn less one count for no water at all.
   If that much really passed, the park loses it. Believing the limit could bill a resident for a
   turn that never passed.
+- **Should `read` switch off by itself if a panic or a limit stops it?** It doesn't, so the caller
+  has to. Cleanups in `read` would do it where the program and its `Optics` outlive the stop, but
+  `read` could then no longer be built into firmware that has no C library.
 - **How many is "a few" sensors?** Each wheel has seven. Fewer could tell the positions apart, but
   then one speck of dirt could turn a digit into another valid digit, and nothing would show it.
 - **How far apart are "distant" readings?** More than one count of the lowest wheel, going round the
@@ -23,7 +26,8 @@
 3. One bad sensor never puts my reading off by more than one count.
 4. When my meter rolls over from all nines, I'm billed for exactly the water that passed.
 5. I'm never billed twice for the same water, or for a whole turn because a wheel stood on an edge.
-6. A read takes one brief burst of power, and leaves the lamps and the power off however it ends.
+6. A read takes one brief burst of power, and leaves the lamps and the power off whether it gives a
+   reading or a refusal.
 
 ## Other rules
 - When two neighboring values fit equally well, the reading is the earlier one, in the resident's

@@ -70,14 +70,13 @@ twentieth of a digit wide, and one position for each wheel during its own three 
 healthy if it's past the threshold whenever a slot or solid disk fills its beam. No proof can show
 that your hardware is like that. The third uses misfit.stet's count of contradicted sensors.
 
-**The burst**
+**The burst**, unless a panic or a limit cuts it short
 - A read switches the power on once and off once, and only samples or lights a wheel in between. It
   takes at most three times as many samples as there are wheels, lights one wheel at a time, and
   leaves none lit, even if a sample fails. A failed sample never leads to a reading.
 - It samples each wheel dark, lit and dark, and then gives `decode`'s answer for those levels and
   your thresholds. So what's proved of `decode` holds of `read`.
-- No levels make `decode` or `read` panic. Your `Optics` still can, and the burst is then cut short
-  without switching anything off. `decode` always ends, and never uses the heap.
+- No levels make `decode` or `read` panic, and neither uses the heap. `decode` always ends.
 
 **Billing**
 - A tally adds exactly the water between two values, across a rollover too, provided that it's
@@ -112,6 +111,9 @@ time, as are the simulator's sums.
 - A sensor that's only sometimes bad can put a reading two counts behind the last, which `record`
   rejects. A meter that really runs back further is billed as a rollover if the limit reaches round
   to it, so **keep the limit well short of a whole turn.**
+- If your `Optics` panics, or a limit stops the job, the burst is cut short with the power and
+  perhaps a wheel's lamps still on. If your program carries on after that, hold a value whose
+  `cleanup` switches everything off, as tests/stopping.tests does.
 
 ## Speed
 On one desktop core, decoding nine wheels takes about 0.4 µs, and 2.5 µs when most sensors are

@@ -1,11 +1,12 @@
-// A program that carries on after a panic, as a server does, mustn't be left with the optics on.
+// A panic cuts a read short. A program that carries on after one, as a server does, has to switch
+// the optics off itself, and this is the way that README.md gives.
 
 import meterwheels { Levels, Optics, Wheel, read }
 import sim
 import tasks
 
 // The hardware, whose state outlasts a read that panics.
-shared port Pins = Board { set_power, set_lamps, count_call, is_off }
+shared port Pins = Board { set_power, set_lamps, switch_all_off, count_call, is_off }
 
 type Board { is_powered: Bool = false, lit: Set<Wheel> = Set(), calls: Int = 0 }
 
@@ -14,6 +15,11 @@ fn Board.is_off(self) -> Bool { not @is_powered and @lit.is_empty() }
 
 fn Board.set_lamps(edit self, wheel: Wheel, is_on: Bool) {
   if is_on { @lit.add(wheel) } else { @lit.swap_remove(wheel) }
+}
+
+fn Board.switch_all_off(edit self) {
+  @lit.clear()
+  @is_powered = false
 }
 
 fn Board.count_call(edit self) -> Int {
@@ -36,10 +42,15 @@ Driver is Optics {
   }
 }
 
-test "a panic while a wheel is lit leaves the lamps and the power off" with Pins = Board {} {
+unique type Shutoff {} cleanup Pins.switch_all_off()
+
+test "a caller's cleanup leaves the lamps and the power off after a panic" with Pins = Board {} {
   sim.allow_panics(1)
-  with Optics = Driver { panicking: 2 } {
-    expect tasks.isolated(() => read(2)) fails tasks.StopReport { .. }
+  with Optics = Driver { panicking: each(1..=6) } {
+    expect tasks.isolated(() => {
+      _shutoff = Shutoff {}
+      read(2)
+    }) fails tasks.StopReport { .. }
   }
 
   expect Pins.is_off()
