@@ -1,6 +1,11 @@
 # Notes
 
 ## Open questions about the spec
+- **How brief is the burst, next to the fastest flow?** It's taken to be so brief that the water
+  which passes from one wheel's samples to the next's, plus the play, is within a fifth of a digit.
+  Past that, a healthy meter can be read a thousand counts or more out during a carry. Sampling the
+  lowest wheel again at the end would show that it had moved, but would make every burst longer,
+  and refuse reads while the water runs fast. Is that wanted?
 - **Which of rules 4 and 5 wins when nearly a whole turn may have passed?** Rule 5. One bad sensor
   can put a reading two counts behind the last, which looks the same as a turn less two counts. So
   whatever the limit, a tally refuses that, and takes a turn less one count for no water at all.

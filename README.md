@@ -95,13 +95,17 @@ that your hardware is like that. The third uses misfit.stet's count of contradic
   one bad sensor, even one that comes and goes. It's exact again once the sensor is mended and the
   meter has moved on to a whole count.
 - That the simulator is a meter of the kind that the proofs assume, and that a meter whose wheels
-  turn during the burst reads as a value that it passed.
+  turn during the burst reads as a value that it passed, if movement and play together stay within
+  a fifth of a digit.
 - The wording of refusals and errors.
 
 `decode`'s number of wheels, `Thresholds`' order and the size of a tally's total are checked at run
 time, as are the simulator's sums.
 
 ## What can still go wrong
+- **A burst that's too slow for the flow can misread a carry, even with healthy sensors.** With 0.18
+  of a digit of play, and 0.03 of a count passing during each sample, 199,998.8 reads as 200,998.
+  Faster flows can give a wrong reading with no suspects. `read` doesn't check for movement.
 - Two bad sensors on a wheel can give a wrong reading, and so can two on different wheels during a
   carry.
 - A dead lamp or a light leak causes a refusal in about a fifth of a six-wheel meter's positions,
