@@ -80,12 +80,14 @@ that your hardware is like that. The third uses misfit.stet's count of contradic
 
 **Billing**
 - A tally adds exactly the water between two values, across a rollover too, provided that it's
-  within the limit. It never goes back, a value one or two counts behind adds nothing, and a value
-  that it rejects changes nothing.
-- A value that's further behind adds nothing either, unless the limit reaches round the register to
-  it. Within those bounds the total follows the furthest reading so far, so errors don't add up.
-- Whatever the limit, the total never gets more than a count ahead of the water, even if a different
-  sensor is bad at each read. This assumes the same meter, and that it doesn't run backward.
+  within the limit. It rejects more than that, and then changes nothing. The exception is a turn
+  less one count, which it takes for a step back.
+- It never goes back, and a value one or two counts behind adds nothing. Nor does one that's further
+  behind, unless the limit reaches round the register to it. Within those bounds the total follows
+  the furthest reading so far, so errors don't add up.
+- Whatever the limit, a tally that starts right never gets more than a count ahead of the water,
+  even if a different sensor is bad at each read. This assumes the meter in mechanism.stet, and that
+  it doesn't run backward.
 
 ## What's only tested
 - Which sensors are named as suspects. A healthy meter has none. With one bad sensor, a refusal
@@ -115,6 +117,8 @@ time, as are the simulator's sums.
 - A sensor that's only sometimes bad can put a reading two counts behind the last, which `record`
   rejects. A meter that really runs back further is billed as a rollover if the limit reaches round
   to it, so **keep the limit well short of a whole turn.**
+- The limit runs from the last value that was accepted. If you don't raise it after `record` fails,
+  later readings fail too, until the register comes round and a whole turn goes unbilled.
 - If your `Optics` panics, or a limit stops the job, the burst is cut short with the power and
   perhaps a wheel's lamps still on. If your program carries on after that, hold a value whose
   `cleanup` switches everything off, as tests/stopping.tests does.

@@ -37,10 +37,10 @@ pub fn Tally.new(wheels: WheelCount, billed_to: Int, total: Size = 0) -> Tally f
 
 // Adds the water that has passed up to a reading's value, and returns how much that was.
 //
-// The limit is the most that could have passed since the last reading. It's all that tells a
-// rollover from a meter that ran backward, and it's half a turn of the register unless you give it.
-// No limit counts for more than three short of a whole turn, since one bad sensor can put a reading
-// two counts behind the last.
+// The limit is the most that could have passed since the last value that was accepted, so raise it
+// after a read that was missed or refused. It's all that tells a rollover from a meter that ran
+// backward, and it's half a turn of the register unless you give it. No limit counts for more than
+// three short of a whole turn, since one bad sensor can put a reading two counts behind the last.
 pub fn Tally.record(edit self, value: Int, limit: Size? = none) -> Int fails TallyError {
   spec turn = full_turn(old @wheels)
   spec most = min(limit else turn / 2, turn - 3)
@@ -48,6 +48,11 @@ pub fn Tally.record(edit self, value: Int, limit: Size? = none) -> Int fails Tal
   // Whatever amount brought the register to this value, that's what is billed.
   claim every passed in 0..=most {
     if value == (old @billed_to + passed) % turn { succeeds and result == passed }
+  }
+
+  // More than that is reported, and never quietly dropped.
+  claim every passed in most + 1..turn - 1 {
+    if value == (old @billed_to + passed) % turn { fails :over_limit(passed) }
   }
 
   // A wheel on an edge can read one count back, and that costs nothing.

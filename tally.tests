@@ -27,6 +27,13 @@ test "the limit is half a turn unless it's given" {
   expect tally.record(397, limit: 998) == 997
 }
 
+test "the limit runs from the last value that was accepted" {
+  var tally = Tally(4, 0)
+  expect tally.record(150, limit: 100) fails :over_limit(150)
+  expect tally.record(200, limit: 100) fails :over_limit(200)
+  expect tally.record(200, limit: 200) == 200
+}
+
 test "a value that the wheels can't show is refused" {
   value = each(-1, 1000, Int.max_value(), Int.min_value())
   expect Tally(3, value) fails :off_register(value)
