@@ -16,6 +16,7 @@
   `read` could then no longer be built into firmware that has no C library.
 - **How many is "a few" sensors?** Each wheel has seven. Fewer could tell the positions apart, but
   then one speck of dirt could turn a digit into another valid digit, and nothing would show it.
+  With seven, two specks still can, and one often causes a refusal. Is that enough?
 - **How far apart are "distant" readings?** More than one count of the lowest wheel, going round the
   register, so 999 and 000 are neighbors.
 - **What is rule 3's "one count" measured from?** From the last value that the lowest wheel reached.

@@ -33,7 +33,7 @@ fn main() {
 
 | Name | What it does |
 |-|-|
-| `Optics` | The port that you provide for real hardware: power, each wheel's lamps, and its sensors' levels. |
+| `Optics` | The port that you provide for real hardware: power, each wheel's lamps, and its sensors' levels. Its operations can block but not wait, so let a lamp settle with `Timer.block_core`. |
 | `read(wheels, thresholds)` | Reads one to nine wheels in one burst of power. It returns a `Reading`, or fails with a `Refusal`, and both name the suspects. |
 | `decode(exposures, thresholds)` | Does the same with levels that you sampled yourself. |
 | `Thresholds` | The levels that mean a slot, solid disk and saturation. The defaults suit a 12-bit converter. |
@@ -67,8 +67,9 @@ These hold for one to nine wheels and any thresholds, and proved.stet states the
 
 The first two assume the meter in mechanism.stet: play of up to a fifth of a digit, beams a
 twentieth of a digit wide, and one position for each wheel during its own three samples. A sensor is
-healthy if it's past the threshold whenever a slot or solid disk fills its beam. No proof can show
-that your hardware is like that. The third uses misfit.stet's count of contradicted sensors.
+healthy if it's past the threshold whenever a slot or solid disk fills its beam, in stray light that
+holds still and leaves room for the lamp. No proof can show that your hardware is like that. The
+third uses misfit.stet's count of contradicted sensors.
 
 **The burst**, unless a panic or a limit cuts it short
 - A read switches the power on once and off once, and only samples or lights a wheel in between. It
@@ -109,11 +110,12 @@ time, as are the simulator's sums.
   of a digit of play, and 0.03 of a count passing during each sample, 199,998.8 reads as 200,998.
   Faster flows can give a wrong reading with no suspects. `read` doesn't check for movement.
 - Two bad sensors on a wheel can give a wrong reading, and so can two on different wheels during a
-  carry.
+  carry. With two dead lamps on one of six wheels, about 3% of positions are misread, and half of
+  those name no suspect.
 - A dead lamp or a light leak causes a refusal in about a fifth of a six-wheel meter's positions,
   and an inverted sensor in about two fifths.
 - A fault that passes for the next sector can't be seen, and may leave a healthy sensor on a slot's
-  edge named in its place.
+  edge named in its place. Healthy sensors can also be named along with a bad one.
 - A sensor that's only sometimes bad can put a reading two counts behind the last, which `record`
   rejects. A meter that really runs back further is billed as a rollover if the limit reaches round
   to it, so **keep the limit well short of a whole turn.**
