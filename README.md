@@ -77,7 +77,7 @@ third uses misfit.stet's count of contradicted sensors.
   leaves none lit, even if a sample fails. A failed sample never leads to a reading.
 - It samples each wheel dark, lit and dark, and then gives `decode`'s answer for those levels and
   your thresholds. So what's proved of `decode` holds of `read`.
-- No levels make `decode` or `read` panic, and neither uses the heap. `decode` always ends.
+- No levels make `decode` or `read` panic. `decode` always ends, and never uses the heap.
 
 **Billing**
 - A tally adds exactly the water between two values, across a rollover too, provided that it's

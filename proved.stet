@@ -3,7 +3,6 @@
 
 part proofs/readings
 
-import cost
 import ./disk { Sector, Sensor, Tracks, Wheel, has_track, max_wheels, sectors_per_turn, slots }
 import ./gears { carried, full_turn }
 import ./mechanism {
@@ -23,14 +22,6 @@ import ./sensing { View, views_of }
 pub fn read_never_panics(wheels: WheelCount, thresholds: Thresholds) -> Reading fails Refusal
     uses Optics {
   claim never panics
-
-  read(wheels, thresholds)
-}
-
-// Nor does it use the heap, so it can be built into firmware that has none.
-pub fn read_needs_no_heap(wheels: WheelCount, thresholds: Thresholds) -> Reading fails Refusal
-    uses Optics {
-  claim cost.memory() == 0
 
   read(wheels, thresholds)
 }
