@@ -88,8 +88,6 @@ inline fn costs_of(view: View, next: Costs) -> Costs {
     above[position + bias] = next.above(position)
   }
 
-  prove every p in -4..=40 { above[p + bias] == next.least_above(p) }
-
   var costs = Costs { by_offset: [255; 16] }
   clear = view.open | view.blocked
   for i in 0..row_size {
@@ -225,7 +223,6 @@ inline fn Fit.follow(edit self, table: [Costs], lowest: Positions) -> Int? {
       none => is_tied or followed(table, wheel, positions) is none
     }
 
-    proof turn_is_value_count(wheel)
     choices = table[wheel].choices(positions)
     positions = choices.positions
     @include(wheel, positions)
@@ -272,8 +269,6 @@ pub simd fn best_fit(views: [View]) -> Fit {
 
     table[wheel] = costs_of(views[wheel], table[wheel + 1])
   }
-
-  prove is_table(views, table, 0)
 
   // The lowest wheel sets the reading, so it's only ever at one of a digit's own four offsets.
   var least: u8 = 255

@@ -406,6 +406,8 @@ proof fn reading_is_within_a_count(views: [View], angles: [Int], bad: Wheel, val
     prove fits_best(views, last_digits(count, views.size))
 
     next_count_follows(count - 1, views.size)
+
+    // The reading is the true count, or the one before it.
     prove count == whole or count == whole + 1
   }
 }

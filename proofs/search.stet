@@ -170,8 +170,6 @@ proof fn digits_at_offset(cheapest: u64, offset: Offset) {
   }
 }
 
-proof fn turn_is_value_count(wheels: WheelCount) { claim full_turn(wheels) == value_count(wheels) }
-
 // What `follow` finds from one wheel up, as a number whose last digit is that wheel's.
 spec fn followed(table: [Costs], wheel: Int, positions: Positions) -> Int? {
   opaque
@@ -305,8 +303,6 @@ proof fn route_meets_table(views: [View], table: [Costs], wheel: Int, value: Int
     table_is_least(views, table, wheel + 1, rest, next)
     best_digit_is_least(table[wheel + 1], rest.floor_mod(10), next)
   }
-
-  prove carried(position - 1) <= carried(position) <= carried(position + 1)
 }
 
 // A cheapest choice is among those that the search follows.
@@ -322,18 +318,6 @@ proof fn choice_is_followed(
   spec choices = costs.choices(positions)
   claim choices.has_digit(digit)
     and has_position(choices.positions, digit * sectors_per_digit + offset)
-
-  prove costs.allows_position(below, digit * sectors_per_digit + offset)
-}
-
-proof fn only_digit(digits: u64) {
-  require digits & ~every_digit == 0, digits.is_power_of_two()
-
-  spec only = digits.trailing_zeros() / sectors_per_digit
-  claim 0 <= only < 10
-  claim every digit in 0..10 {
-    has_bit(digits, digit * sectors_per_digit) == (digit == only)
-  }
 }
 
 proof fn another_digit(digits: u64, digit: Int) {
@@ -357,7 +341,6 @@ proof fn routes_by_only_digit(table: [Costs], wheel: Int, positions: Positions, 
   claim has_route(table, wheel, positions, value)
     == (value.floor_mod(10) == only and has_route(table, wheel + 1, choices.positions, rest))
 
-  only_digit(choices.digits)
   prove every below in -4..=40 {
     if has_position(positions, below) and is_route(table, wheel, below, value) {
       value.floor_mod(10) == only and has_route(table, wheel + 1, choices.positions, rest)
@@ -460,6 +443,7 @@ proof fn digit_has_route(table: [Costs], wheel: Int, positions: Positions, digit
           has_route(table, wheel, positions, 10 * rest + digit)
         }
       } by {
+        // A cheapest choice here, and then a route above it, is a route from this wheel.
         extend_route(table, wheel, below, digit, offset, rest)
       }
     }
