@@ -34,6 +34,7 @@
 5. I'm never billed twice for the same water, or for a whole turn because a wheel stood on an edge.
 6. A read takes one brief burst of power, and leaves the lamps and the power off whether it gives a
    reading or a refusal.
+7. `read` builds into firmware that has no C library.
 
 ## Other rules
 - When two neighboring values fit equally well, the reading is the earlier one, in the resident's

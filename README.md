@@ -43,6 +43,19 @@ fn main() {
 Wheel 0 is the lowest, and values are in counts of that wheel. demo/main.stet takes a meter through
 a rollover and two faults.
 
+## Firmware
+`read` builds into firmware that has no C library. firmware/meter.stet exports one function that
+calls it, and is a model for your own.
+
+```sh
+stet build --lib c --freestanding firmware/meter.stet -o tmp/firmware
+cc -O2 -ffreestanding -c tmp/firmware/meter_rt.c -o tmp/firmware/meter_rt.o
+```
+
+Link your firmware with meter_rt.o and libmeter.a, and define the five `meter_Optics_` functions
+that meter.h declares. They need nothing else but `memset`, `memmove` and `memcmp`. To ship it, write
+`release` in place of `build`.
+
 ## The meter that it expects
 Each wheel has seven lamps and sensors, and the disk in disk.stet, which has four sectors to a
 digit. A wheel moves only while the one below it goes from 9 to 0, and may be up to a fifth of a
@@ -100,6 +113,7 @@ third uses misfit.stet's count of contradicted sensors.
 - That the simulator is a meter of the kind that the proofs assume, and that a meter whose wheels
   turn during the burst reads as a value that it passed, if movement and play together stay within
   a fifth of a digit.
+- That `read` builds into firmware. test/firmware.sh makes that build in `stet test --scripts`.
 - The wording of refusals and errors.
 
 `decode`'s number of wheels, `Thresholds`' order and the size of a tally's total are checked at run
