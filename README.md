@@ -35,7 +35,7 @@ fn main() {
 |-|-|
 | `Optics` | The port that you provide for real hardware: power, each wheel's lamps, and its sensors' levels. Its operations can block but not wait, so let a lamp settle with `Timer.block_core`. |
 | `read(wheels, thresholds)` | Reads one to nine wheels in one burst of power. It returns a `Reading`, or fails with a `Refusal`, and both name the suspects. |
-| `decode(exposures, thresholds)` | Does the same with levels that you sampled yourself. |
+| `decode(exposures, thresholds)` | Reads levels that you sampled yourself. It has one look at each wheel, so it **can't see movement**. |
 | `Thresholds` | The levels that mean a slot, solid disk and saturation. The defaults suit a 12-bit converter. |
 | `Tally.record(value, limit)` | Adds the water that passed since the last reading, and returns it. It fails if that's over the limit, which is half a turn of the register by default, and never more than three counts short of a whole one. |
 | `simulator.Meter` | A meter with play in its gears, stray light, noise and faults. |
@@ -59,8 +59,16 @@ that meter.h declares. They need nothing else but `memset`, `memmove` and `memcm
 ## The meter that it expects
 Each wheel has seven lamps and sensors, and the disk in disk.stet, which has four sectors to a
 digit. A wheel moves only while the one below it goes from 9 to 0, and may be up to a fifth of a
-digit ahead of that wheel or behind it. That play can add up from one wheel to the next. Wheels are
-sampled in turn, so any movement between one wheel's samples and the next's counts as play.
+digit ahead of that wheel or behind it. That play can add up from one wheel to the next.
+
+## Running water
+Wheels are sampled in turn, so a carry can go on between one wheel's samples and the next's. `read`
+therefore ends its burst with a second look at the lowest wheel. That has moved if two or more of
+its sensors clearly see a slot at one look and solid disk at the other. The read is then refused as
+`moving`, with no suspects, ahead of any refusal of `decode`'s.
+
+Movement well clear of a carry is let off: if each look alone reads from 1 to 7, and the second is
+no lower than the first, the read goes ahead. Its value and suspects come from the first look.
 
 ## What's proved
 These hold for one to nine wheels and any thresholds, and proved.stet states the main ones.
@@ -86,10 +94,10 @@ third uses misfit.stet's count of contradicted sensors.
 
 **The burst**, unless a panic or a limit cuts it short
 - A read switches the power on once and off once, and only samples or lights a wheel in between. It
-  takes at most three times as many samples as there are wheels, lights one wheel at a time, and
-  leaves none lit, even if a sample fails. A failed sample never leads to a reading.
-- It samples each wheel dark, lit and dark, and then gives `decode`'s answer for those levels and
-  your thresholds. So what's proved of `decode` holds of `read`.
+  takes at most three samples for each wheel and three more, lights one wheel at a time, and leaves
+  none lit, even if a sample fails. A failed sample never leads to a reading.
+- It samples each wheel dark, lit and dark, and then the lowest again, and judges those levels by
+  your thresholds.
 - No levels make `decode` or `read` panic. `decode` always ends, and never uses the heap.
 
 **Billing**
@@ -110,9 +118,9 @@ third uses misfit.stet's count of contradicted sensors.
 - That the total doesn't fall behind the water. Through many rollovers, it stays within a count with
   one bad sensor, even one that comes and goes. It's exact again once the sensor is mended and the
   meter has moved on to a whole count.
-- That the simulator is a meter of the kind that the proofs assume, and that a meter whose wheels
-  turn during the burst reads as a value that it passed, if movement and play together stay within
-  a fifth of a digit.
+- That the simulator is a meter of the kind that the proofs assume.
+- That a healthy meter whose water runs steadily forward, at up to eight counts in a burst, is
+  refused or read as a value that it passed.
 - That `read` builds into firmware. test/firmware.sh makes that build in `stet test --scripts`.
 - The wording of refusals and errors.
 
@@ -120,9 +128,18 @@ third uses misfit.stet's count of contradicted sensors.
 time, as are the simulator's sums.
 
 ## What can still go wrong
-- **A burst that's too slow for the flow can misread a carry, even with healthy sensors.** With 0.18
-  of a digit of play, and 0.03 of a count passing during each sample, 199,998.8 reads as 200,998.
-  Faster flows can give a wrong reading with no suspects. `read` doesn't check for movement.
+- **`decode` can't see movement,** so levels that you sample while the water runs can misread a
+  carry by a thousand counts or more, even with healthy sensors and no suspects.
+- **`read` can miss movement, and misread a carry in the same way.** It only compares two looks at
+  one wheel, so it can be fooled by:
+  - nearly a whole turn of the lowest wheel within a burst, or more, which can look like standing
+    still or like a step from 1 to 7
+  - uneven or backward flow, such as a surge between two wheels' samples, or one that runs back
+    before the second look
+  - a bad sensor on the lowest wheel that hides the movement.
+- While the water runs, some reads are refused that would have been right. So is one of a still
+  meter, if a bad sensor on the lowest wheel flips between the looks along with one on an edge. That
+  refusal names no suspect.
 - Two bad sensors on a wheel can give a wrong reading, and so can two on different wheels during a
   carry. With two dead lamps on one of six wheels, about 3% of positions are misread, and half of
   those name no suspect.

@@ -12,7 +12,7 @@ pub data Reading { value: Int, suspects: Suspects }
 // A refusal has no value in it, so there's nothing to bill by mistake.
 pub data Refusal { reason: Reason, suspects: Suspects }
 
-pub type Reason = ambiguous | unreadable(Wheel) | no_sample(Wheel)
+pub type Reason = ambiguous | unreadable(Wheel) | no_sample(Wheel) | moving
 
 pub Refusal is Shown {
   fn text(self) -> Text {
@@ -20,6 +20,7 @@ pub Refusal is Shown {
       :ambiguous => "distant readings fit equally well"
       :unreadable(wheel) => "wheel {wheel} shows no pattern"
       :no_sample(wheel) => "wheel {wheel} couldn't be sampled"
+      :moving => "the wheels moved during the read"
     }
 
     "{why} (suspects: {@suspects})"

@@ -6,6 +6,7 @@ pub module
 
 import ./decoder
 import ./disk
+import ./movement
 import ./sensing
 import ./suspects
 import ./tally
@@ -48,8 +49,8 @@ pub fn read(wheels: WheelCount, thresholds: Thresholds = Thresholds {}) -> Readi
   }
 
   // The burst is brief, and a reading is never made from part of one.
-  claim Optics.sample.calls.size <= 3 * wheels and Optics.lamps_on.calls.size <= wheels
-  claim if succeeds { Optics.sample.calls.size == 3 * wheels }
+  claim Optics.sample.calls.size <= 3 * (wheels + 1) and Optics.lamps_on.calls.size <= wheels + 1
+  claim if succeeds { Optics.sample.calls.size == 3 * (wheels + 1) }
   claim if succeeds { Optics.sample never returned none }
 
   // One wheel is lit at a time, and none is left lit.
@@ -57,43 +58,56 @@ pub fn read(wheels: WheelCount, thresholds: Thresholds = Thresholds {}) -> Readi
   claim before Optics.lamps_off(wheel) { last Optics.lamps_on(wheel) returned _ }
   claim before Optics.power_off() { Optics.lamps_on.calls.size == Optics.lamps_off.calls.size }
 
-  // Each wheel in turn is sampled dark, lit and dark.
+  // Each wheel in turn is sampled dark, lit and dark, and then the lowest is again.
   claim before Optics.sample(wheel) {
     taken = Optics.sample.calls.size
-    wheel == taken / 3
+    wheel == wheel_at(taken / 3, wheels)
       and Optics.lamps_on.calls.size - Optics.lamps_off.calls.size == Int(taken % 3 == 1)
   }
 
-  claim before Optics.lamps_on(wheel) { Optics.sample.calls.size == 3 * wheel + 1 }
-
-  // If every sample is answered, it does what `decode` does with those levels and thresholds.
-  claim before decoder.decode(given, used) {
-    used == thresholds and given.size == wheels and are_samples(Optics.sample.calls, given)
+  claim before Optics.lamps_on(wheel) {
+    taken = Optics.sample.calls.size
+    taken % 3 == 1 and wheel == wheel_at(taken / 3, wheels)
   }
 
-  claim if succeeds { decoder.decode returned result }
-  claim if fails refusal { decoder.decode failed refusal or Optics.sample returned none }
+  // If every sample is answered, it does what `decode_burst` does with those levels and thresholds.
+  claim before movement.decode_burst(given, second_look, used) {
+    used == thresholds
+      and given.size == wheels
+      and are_samples(Optics.sample.calls, given + [second_look])
+  }
+
+  claim if succeeds { movement.decode_burst returned result }
+  claim if fails refusal {
+    movement.decode_burst failed refusal or Optics.sample returned none
+  }
 
   blank: Levels = [0; disk.sensors_per_wheel]
-  var exposures = [Exposure { dark_before: blank, lit: blank, dark_after: blank }; disk.max_wheels]
+  var looks = [Exposure { dark_before: blank, lit: blank, dark_after: blank }; disk.max_wheels + 1]
   Optics.power_on()
-  for wheel in 0..wheels {
-    exposures[wheel] = expose(wheel) else {
+  for look in 0..wheels + 1 {
+    wheel = if look < wheels { look } else { 0 }
+    looks[look] = expose(wheel) else {
       Optics.power_off()
       fail Refusal { reason: :no_sample(wheel), suspects: suspects.from_bits(0).with_wheel(wheel) }
     }
   }
 
   Optics.power_off()
-  decoder.decode(exposures[..wheels], thresholds)
+  movement.decode_burst(looks[..wheels], looks[wheels], thresholds)
 }
 
-// Whether each exposure holds its wheel's three samples, in the order that they were taken.
+// The wheel that each of a burst's looks is at.
+spec fn wheel_at(look: Int, wheels: Int) -> Int {
+  if look == wheels { 0 } else { look }
+}
+
+// Whether each exposure holds its look's three samples, in the order that they were taken.
 spec fn are_samples(calls: [CallOf<Optics.sample>], exposures: [Exposure]) -> Bool {
-  calls.size == 3 * exposures.size and every wheel, exposure in exposures {
-    calls[3 * wheel].result == some(some(exposure.dark_before))
-      and calls[3 * wheel + 1].result == some(some(exposure.lit))
-      and calls[3 * wheel + 2].result == some(some(exposure.dark_after))
+  calls.size == 3 * exposures.size and every look, exposure in exposures {
+    calls[3 * look].result == some(some(exposure.dark_before))
+      and calls[3 * look + 1].result == some(some(exposure.lit))
+      and calls[3 * look + 2].result == some(some(exposure.dark_after))
   }
 }
 
@@ -105,8 +119,8 @@ fn expose(wheel: Wheel) -> Exposure? {
   Exposure { dark_before, lit: try lit, dark_after: try Optics.sample(wheel) }
 }
 
-// Does the same as `read`, on levels that you sampled yourself. It takes an exposure for each
-// wheel, starting with the lowest.
+// Reads a meter from levels that you sampled yourself. It takes an exposure for each wheel,
+// starting with the lowest, so unlike `read` it can't see whether they moved.
 pub fn decode(exposures: [Exposure], thresholds: Thresholds = Thresholds {}) -> Reading
     fails Refusal {
   require 1 <= exposures.size <= disk.max_wheels

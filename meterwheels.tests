@@ -39,19 +39,20 @@ Bench is Optics {
   }
 }
 
-test "each wheel is sampled dark, lit and dark, in one burst" with Optics = Bench {} {
+test "a burst samples each wheel dark, lit and dark, and the lowest again" with Optics = Bench {} {
   expect read(2).value == 42
   expect Optics.steps == [
     "on",
     "sample 0", "light 0", "sample 0", "darken 0", "sample 0",
     "sample 1", "light 1", "sample 1", "darken 1", "sample 1",
+    "sample 0", "light 0", "sample 0", "darken 0", "sample 0",
     "off",
   ]
 }
 
 test "a sample that fails ends the burst, with everything off" with Optics = Bench {} {
-  Optics.failing = each(1..=6)
-  wheel = (Optics.failing - 1) / 3
+  Optics.failing = each(1..=9)
+  wheel = [0, 1, 0][(Optics.failing - 1) / 3]
   its_sensors = suspects.from_bits(0x7f << (7 * wheel))
   expect read(2) fails Refusal { reason: :no_sample(wheel), suspects: its_sensors }
   expect Optics.samples == Optics.failing and not Optics.is_lit and Optics.steps.last() == "off"
@@ -62,6 +63,11 @@ test "stray light in either dark sample makes that sensor a suspect" with Optics
   Optics.flashed = 3 * wheel + each(1, 3)
   reading = read(2)
   expect reading.value == 42 and reading.suspects.list() == [(wheel, 0)]
+}
+
+test "the second look names no suspects" with Optics = Bench {} {
+  Optics.flashed = each(7, 9)
+  expect read(2) == Reading { value: 42, suspects: suspects.from_bits(0) }
 }
 
 test "the caller's thresholds are used" with Optics = Bench {} {

@@ -1,6 +1,6 @@
 // The rules about a meter whose water is running while it's read.
 
-import meterwheels { Optics, read }
+import meterwheels { Levels, Optics, Refusal, Wheel, read }
 import random
 import meterwheels/simulator { Meter, Play }
 
@@ -23,9 +23,115 @@ fn expect_refused_or_right(take meter: Meter) {
   expect was_passed(reading.value, start, meter.water, wheels)
 }
 
+fn outcome() -> Text {
+  reading = read(6) catch refusal { return "{refusal}" }
+  "{reading.value} (suspects: {reading.suspects})"
+}
+
+fn outcome_of(water: Int, play: Play, flow: Int) -> Text {
+  with Optics = flowing(water, play, flow) { outcome() }
+}
+
+const moved = "the wheels moved during the read (suspects: none)"
+
 test "running water doesn't put a carry a thousand counts out" {
   (water, play, flow) = each((199_998_80, 18, 3), (999_998_80, 18, 3), (199_997_50, 0, 25))
-  expect_refused_or_right(flowing(water, play, flow))
+  with Optics = flowing(water, play, flow) { expect read(6) fails Refusal { reason: :moving, .. } }
+  expect outcome_of(water, play, flow) == moved
+}
+
+test "movement is let off only if it's forward, and from 1 to 7" {
+  expect outcome_of(123_452_00, 20, 20) == "123452 (suspects: none)"
+  expect outcome_of(123_451_00, -20, 35) == "123451 (suspects: none)"
+  expect outcome_of(123_457_00, 0, 4) == "123457 (suspects: none)"
+  expect outcome_of(123_457_00, 0, 10) == moved
+  expect outcome_of(123_450_50, 0, 10) == moved
+  expect outcome_of(123_455_00, 0, -10) == moved
+}
+
+test "movement comes ahead of decode's refusals" with Optics = flowing(123_452_00, 0, 10) {
+  for sensor in 0..7 { Optics.faults[(3, sensor)] = :dead_lamp }
+  expect read(6) fails Refusal { reason: :unreadable(3), .. }
+  Optics.water = 123_457_00
+  expect outcome() == moved
+}
+
+test "one sensor that changes isn't movement" with Optics = flowing(199_999_50, 0, 1) {
+  expect outcome() == "199999 (suspects: none)"
+  expect Optics.sample.calls.size == 21
+  expect Optics.power_on.calls.size == 1 and Optics.power_off.calls.size == 1
+}
+
+// A simulated meter, with some of its answers replaced. Samples are numbered from 1.
+type Rigged {
+  meter: Meter,
+  answers: Map<Int, Levels?> = Map(),
+  samples: Int = 0,
+  is_powered: Bool = false,
+}
+
+Rigged is Optics {
+  fn power_on(edit self) {
+    with Optics = edit @meter { Optics.power_on() }
+    @is_powered = true
+  }
+
+  // The simulator panics here if a wheel is still lit.
+  fn power_off(edit self) {
+    with Optics = edit @meter { Optics.power_off() }
+    @is_powered = false
+  }
+
+  fn lamps_on(edit self, wheel: Wheel) {
+    with Optics = edit @meter { Optics.lamps_on(wheel) }
+  }
+
+  fn lamps_off(edit self, wheel: Wheel) {
+    with Optics = edit @meter { Optics.lamps_off(wheel) }
+  }
+
+  fn sample(edit self, wheel: Wheel) -> Levels? {
+    @samples += 1
+    levels = with Optics = edit @meter { Optics.sample(wheel) }
+    @answers.get(@samples) else levels
+  }
+}
+
+const first_lit = 2
+const second_lit = 20
+
+fn standing(water: Int) -> Rigged { Rigged { meter: Meter(6, water) } }
+
+fn lit_through(tracks: u8) -> Levels {
+  var levels: Levels = [120; 7]
+  for sensor in 0..7 {
+    if (tracks >> sensor) % 2 == 1 { levels[sensor] = 2120 }
+  }
+
+  levels
+}
+
+test "a still meter is read, though a sensor on an edge flips" with Optics = standing(199_999_12) {
+  Optics.answers[first_lit] = lit_through(0b0011101)
+  Optics.answers[second_lit] = lit_through(0b0011001)
+  expect outcome() == "199999 (suspects: none)"
+}
+
+test "a look that can't be decoded isn't clear of a carry" with Optics = standing(123_452_00) {
+  Optics.answers[each(first_lit, second_lit)] = lit_through(0)
+  expect outcome() == moved
+}
+
+test "an unanswered second look leaves everything off" with Optics = standing(123_452_00) {
+  Optics.answers[second_lit] = none
+  _ = read(6) catch refusal {
+    expect refusal.reason == :no_sample(0)
+    expect refusal.suspects.list() == List.filled_by(7, sensor => (0, sensor))
+    expect Optics.samples == second_lit and not Optics.is_powered
+    return
+  }
+
+  panic("it was read")
 }
 
 // The fastest flow at which no more than eight counts pass, in a burst with one exposure to spare.

@@ -81,14 +81,18 @@ test "a carry that goes on during the burst reads as a value that it passed" {
 
 // A wheel is sampled three samples after the one below, and what passes in between adds to its
 // play.
-test "so does a faster one, while movement and play come to no more than a fifth of a digit" {
+test "so does a faster one that's not refused, while movement and play stay within a fifth" {
   flow = each(1..=6)
   play: Play = each(-20, 0, 20 - 3 * flow)
   for water in 199_999_00 - 150..=200_000_00 + 50 {
     var meter = Meter(6, water)
     meter.play = [play; 9]
     meter.flow = flow
-    reading = read_from(meter)
+    reading = read_from(meter) catch refusal {
+      expect flow > 1 and refusal.reason == :moving and refusal.suspects.is_empty()
+      continue
+    }
+
     expect around(water + flow, 6).has(reading.value) and reading.suspects.is_empty()
   }
 }

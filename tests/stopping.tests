@@ -46,7 +46,7 @@ unique type Shutoff {} cleanup Pins.switch_all_off()
 
 test "a caller's cleanup leaves the lamps and the power off after a panic" with Pins = Board {} {
   sim.allow_panics(1)
-  with Optics = Driver { panicking: each(1..=6) } {
+  with Optics = Driver { panicking: each(1..=9) } {
     expect tasks.isolated(() => {
       _shutoff = Shutoff {}
       read(2)
