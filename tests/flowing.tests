@@ -155,3 +155,10 @@ test "so is any meter, with any mix of play and stray light" (seed: u32) {
     expect_refused_or_right(meter)
   }
 }
+
+test "water that's too slow for the second look doesn't put a carry a thousand counts out" {
+  var meter = Meter(5, 19_998_86)
+  meter.play = [0, 8, 20, 20, 20, 0, 0, 0, 0]
+  meter.flow = 3
+  expect_refused_or_right(meter)
+}
