@@ -62,10 +62,13 @@ test "one sensor that changes isn't movement" with Optics = flowing(199_999_50, 
   expect Optics.power_on.calls.size == 1 and Optics.power_off.calls.size == 1
 }
 
-// A simulated meter, with some of its answers replaced. Samples are numbered from 1.
+// A simulated meter that can do a few more things.
 type Rigged {
   meter: Meter,
-  answers: Map<Int, Levels?> = Map(),
+  answers: Map<Int, Levels?> = Map(),  // These replace the meter's. Samples are numbered from 1.
+  creep: Int = 0,                      // The flow, in thousandths of a count for each sample.
+  // This has a sensor on an edge give any verdict, as a healthy one may.
+  edges: random.Rng? = none,
   samples: Int = 0,
   is_powered: Bool = false,
 }
@@ -91,8 +94,15 @@ Rigged is Optics {
   }
 
   fn sample(edit self, wheel: Wheel) -> Levels? {
+    @meter.flow = (@samples + 1) * @creep / 10 - @samples * @creep / 10
     @samples += 1
-    levels = with Optics = edit @meter { Optics.sample(wheel) }
+    var levels = try (with Optics = edit @meter { Optics.sample(wheel) })
+    if edit @edges is some(rng) {
+      for edit level in levels {
+        if 200 < level < 2000 { level = u16(120 + 1000 * rng.below(3)) }
+      }
+    }
+
     @answers.get(@samples) else levels
   }
 }
@@ -161,4 +171,42 @@ test "water that's too slow for the second look doesn't put a carry a thousand c
   meter.play = [0, 8, 20, 20, 20, 0, 0, 0, 0]
   meter.flow = 3
   expect_refused_or_right(meter)
+}
+
+fn expect_creep_refused_or_right(take optics: Rigged) {
+  (wheels, start) = (optics.meter.wheels, optics.meter.water)
+  reading = with Optics = edit optics { read(wheels) } catch refusal {
+    expect optics.meter.water > start
+    expect refusal.reason is :moving | :ambiguous
+    return
+  }
+
+  expect was_passed(reading.value, start, optics.meter.water, wheels)
+}
+
+// Slow water adds to the play in every gear, so these two aim at gears that have most of theirs.
+test "at every slow flow, a worn meter's carry is refused or read right" {
+  creep = each(0..=32)
+  for water in 199_998_75..=199_999_25 {
+    for lowest_play in -20..=20 {
+      var meter = flowing(water, 20, 0)
+      meter.play[1] = lowest_play
+      expect_creep_refused_or_right(Rigged { meter, creep })
+    }
+  }
+}
+
+test "so is one of any length, whatever the sensors on an edge say" (seed: u32) {
+  var rng = random.new(seed)
+  for _ in 0..300 {
+    wheels = rng.between(2, 9)
+    carry = rng.between(1, 10) * 10.pow(wheels - 1) * 100
+    var meter = Meter(wheels, carry + rng.between(-130, -60), seed)
+    for edit play in meter.play {
+      play = if rng.chance(0.8) { 20 } else { rng.between(-20, 20) }
+    }
+
+    creep = rng.between(0, 190 / wheels)
+    expect_creep_refused_or_right(Rigged { meter, creep, edges: random.new(rng.below(1000)) })
+  }
 }
