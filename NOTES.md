@@ -1,7 +1,12 @@
 # Notes
 
 ## Open questions about the spec
-None.
+- **Is `ambiguous` the right refusal for water that's too slow to count as movement?** The second
+  look alone doesn't keep rule 1. With worn gears and about 0.025 of a count a sample, only one
+  sensor changes, and a healthy meter is still a thousand counts out. So `read` also refuses just
+  the levels that such a meter could give, if the reading would be wrong for it. A still meter with
+  one bad sensor can give the same levels, so the refusal is `ambiguous`, which names suspects, and
+  not `moving`.
 
 ## Rules that must always hold
 1. With healthy sensors, my meter is always read while it stands still, as the value just before or

@@ -70,6 +70,11 @@ its sensors clearly see a slot at one look and solid disk at the other. The read
 Movement well clear of a carry is let off: if each look alone reads from 1 to 7, and the second is
 no lower than the first, the read goes ahead. Its value and suspects come from the first look.
 
+Water that's too slow to count as movement still adds to the play in each gear, and can make a
+distant value with a bad sensor fit best. If a healthy meter that's creeping forward at some other
+value could have given the same levels, `read` refuses them as `ambiguous`, with the reading's
+suspects.
+
 ## What's proved
 These hold for one to nine wheels and any thresholds, and proved.stet states the main ones.
 
@@ -139,7 +144,8 @@ time, as are the simulator's sums.
   - a bad sensor on the lowest wheel that hides the movement.
 - While the water runs, some reads are refused that would have been right. So is one of a still
   meter, if a bad sensor on the lowest wheel flips between the looks along with one on an edge. That
-  refusal names no suspect.
+  refusal names no suspect. Rarely, one bad sensor during a carry looks just like creeping water,
+  and `read` refuses what `decode` would have read right.
 - Two bad sensors on a wheel can give a wrong reading, and so can two on different wheels during a
   carry. With two dead lamps on one of six wheels, about 3% of positions are misread, and half of
   those name no suspect.

@@ -3,12 +3,14 @@
 // The wheels are sampled in turn, so an upper wheel can be seen after a carry that the lowest was
 // seen before. A second look at the lowest wheel, at the end of the burst, shows whether it moved.
 
+import ./creep
 import ./decoder { Reading, Refusal, decode }
 import ./disk { max_wheels }
 import ./sensing { Exposure, Thresholds }
 import ./suspects { from_bits }
 
-// Gives `decode`'s answer for the exposures, unless the lowest wheel moved in or near a carry.
+// Gives `decode`'s answer for the exposures, unless the lowest wheel moved in or near a carry, or
+// slower water could have made that answer wrong.
 pub fn decode_burst(exposures: [Exposure], second_look: Exposure, thresholds: Thresholds) -> Reading
     fails Refusal {
   require 1 <= exposures.size <= max_wheels
@@ -18,7 +20,12 @@ pub fn decode_burst(exposures: [Exposure], second_look: Exposure, thresholds: Th
     fail Refusal { reason: :moving, suspects: from_bits(0) }
   }
 
-  decode(exposures, thresholds)
+  reading = decode(exposures, thresholds)
+  if creep.could_have_misled(exposures, second_look, thresholds, reading.value) {
+    fail Refusal { reason: :ambiguous, suspects: reading.suspects }
+  }
+
+  reading
 }
 
 // One sensor isn't enough, since it can change on the edge of a slot while the wheel stands still.

@@ -23,8 +23,8 @@ fn expect_refused_or_right(take meter: Meter) {
   expect was_passed(reading.value, start, meter.water, wheels)
 }
 
-fn outcome() -> Text {
-  reading = read(6) catch refusal { return "{refusal}" }
+fn outcome(wheels: Int = 6) -> Text {
+  reading = read(wheels) catch refusal { return "{refusal}" }
   "{reading.value} (suspects: {reading.suspects})"
 }
 
@@ -170,7 +170,16 @@ test "water that's too slow for the second look doesn't put a carry a thousand c
   var meter = Meter(5, 19_998_86)
   meter.play = [0, 8, 20, 20, 20, 0, 0, 0, 0]
   meter.flow = 3
-  expect_refused_or_right(meter)
+  with Optics = take meter { expect read(5) fails Refusal { reason: :ambiguous, .. } }
+}
+
+test "a still meter whose bad sensor looks just like that is refused too, and it's named" {
+  var meter = Meter(5, 50_999_01)
+  meter.play = [0, -20, 20, -20, 20, 0, 0, 0, 0]
+  meter.faults[(3, 4)] = :light_leak
+  with Optics = take meter {
+    expect outcome(5) == "distant readings fit equally well (suspects: wheel 3 sensor 4)"
+  }
 }
 
 fn expect_creep_refused_or_right(take optics: Rigged) {
