@@ -103,6 +103,10 @@ third uses misfit.stet's count of contradicted sensors.
   none lit, even if a sample fails. A failed sample never leads to a reading.
 - It samples each wheel dark, lit and dark, and then the lowest again, and judges those levels by
   your thresholds.
+- It refuses as `moving` just when "Running water" says. Otherwise it gives `decode`'s answer for the
+  first look, except that a reading which contradicts a sensor may be refused as `ambiguous`.
+- It always reads a still meter whose sensors are healthy, or all but one that gives no clear
+  verdict, whatever a sensor on an edge says at either look.
 - No levels make `decode` or `read` panic. `decode` always ends, and never uses the heap.
 
 **Billing**

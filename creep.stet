@@ -4,16 +4,26 @@
 // wheel a sector further ahead than the search allows. If that happens along a carry, a distant
 // value with one bad sensor can fit better than the true one. Angles are in hundredths of a digit.
 
-import ./disk { max_wheels, sectors_per_turn, slots }
-import ./sensing { Exposure, Thresholds, View }
+part proofs/creep
+
+import ./disk { Sector, max_wheels, sectors_per_turn, slots }
+import ./gears { carried }
+import ./misfit { contradictions, misfit, misfit_from, position_of }
+import ./sensing { Exposure, Thresholds, View, views_of }
 
 const most_play = 20
 
 // The furthest that the lowest wheel can go while only one of its sensors clearly changes.
 const most_creep = 53
 
+// This reaches half a turn past either end of the digits.
+type Angle = Int where -500 <= it < 1500
+
+// How far a wheel can be ahead of the one that carries it, by play and creep together.
+type Lead = Int where most_play <= it <= most_play + most_creep
+
 // The angles at which a wheel could stand.
-data Span { low: Int, high: Int }
+data Span { low: Angle, high: Angle }
 
 // Whether healthy sensors could give these levels on a meter that's creeping steadily forward, and
 // that isn't just before or after this value.
@@ -25,8 +35,15 @@ pub fn could_have_misled(
 ) -> Bool {
   require 1 <= exposures.size <= max_wheels
 
+  spec views = views_of(exposures, thresholds)
+
+  // A value that contradicts no sensor is never doubted.
+  claim if misfit(views, value) == 0 { not result }
+
   var spans = [Span { low: 0, high: 0 }; max_wheels]
   for wheel, exposure in exposures {
+    invariant are_spans(views[..wheel], spans[..wheel])
+
     spans[wheel] = span_of(exposure.view(thresholds)) else return false
   }
 
@@ -35,31 +52,49 @@ pub fn could_have_misled(
     passed = (end.high - start).floor_mod(1000)
     if passed > most_creep { continue }
     lead = most_play + passed.ceil_div(exposures.size)
+    proof if misfit(views, value) == 0 {
+      perfect_value_never_differs(views, spans[..exposures.size], start, lead, value)
+    }
+
     if fits_another_value(spans[..exposures.size], start, lead, value) { return true }
   }
 
   false
 }
 
-// Follows the gears up from one angle of the lowest wheel, with each up to `lead` ahead. That
-// leaves a wheel one digit at most.
-fn fits_another_value(spans: [Span], start: Int, lead: Int, value: Size) -> Bool {
+// Follows the gears up from one angle of the lowest wheel, and compares the digits with the
+// value's.
+fn fits_another_value(spans: [Span], start: Angle, lead: Lead, value: Size) -> Bool {
+  claim result == differs_at(spans, start, lead, value)
+
   offset = (start - 100 * (value % 10) + 500).floor_mod(1000) - 500
   angle = 100 * (value % 10) + offset
-  var below = Span { low: angle, high: angle }, rest = value, differs = offset.abs() >= 100
-  for seen in spans[1..] {
-    least = carry(below.low - most_play)
-    most = carry(below.high + lead)
-    digit = (seen.high - least).floor_div(100)
-    low = max(seen.low - 100 * digit, least)
-    high = min(seen.high - 100 * digit, most)
-    if low > high { return false }
-    below = Span { low: 100 * digit.floor_mod(10) + low, high: 100 * digit.floor_mod(10) + high }
+  var below = Span { low: angle, high: angle }, rest = value / 10, differs = offset.abs() >= 100
+  for wheel in 1..spans.size {
+    invariant rest >= 0
+    invariant differs_at(spans, start, lead, value)
+      == differs_from(spans, wheel, below, lead, rest, differs)
+
+    (digit, span) = place_above(below, lead, spans[wheel]) else return false
+    differs = differs or digit != rest % 10
+    below = span
     rest /= 10
-    differs = differs or digit.floor_mod(10) != rest % 10
   }
 
   differs
+}
+
+// A wheel's digit and angles, given where it's seen and where the one below is. The gear leaves it
+// one digit at most.
+fn place_above(below: Span, lead: Lead, seen: Span) -> (Int, Span)? {
+  least = carry(below.low - most_play)
+  most = carry(below.high + lead)
+  whole = (seen.high - least).floor_div(100)
+  low = max(seen.low - 100 * whole, least)
+  high = min(seen.high - 100 * whole, most)
+  if low > high { return none }
+  digit = whole.floor_mod(10)
+  (digit, Span { low: 100 * digit + low, high: 100 * digit + high })
 }
 
 // How far past its digit a wheel stands, if the one that drives it is at this angle.
@@ -69,13 +104,17 @@ fn carry(angle: Int) -> Int {
 
 // Where a wheel stands if its sensors are all healthy: in one sector, or on the edge after it.
 fn span_of(view: View) -> Span? {
+  claim if result is some(span) { is_span(view, span) }
+
   for sector, tracks in slots {
     next = slots[(sector + 1) % sectors_per_turn]
     if view.open == tracks and view.blocked == tracks ^ 0x7f {
+      proof sector_is_span(view, sector)
       return Span { low: 25 * sector - 14, high: 25 * sector + 14 }
     }
 
     if view.open == tracks & next and view.blocked == (tracks | next) ^ 0x7f {
+      proof edge_is_span(view, sector)
       return Span { low: 25 * sector + 11, high: 25 * sector + 14 }
     }
   }

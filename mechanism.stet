@@ -55,3 +55,7 @@ pub spec fn are_healthy_but(
     }
   }
 }
+
+pub spec fn is_unclear(exposure: Exposure, sensor: Sensor, thresholds: Thresholds) -> Bool {
+  not exposure.sees_slot(sensor, thresholds) and not exposure.sees_disk(sensor, thresholds)
+}

@@ -5,8 +5,9 @@
 
 import ./creep
 import ./decoder { Reading, Refusal, decode }
-import ./disk { max_wheels }
-import ./sensing { Exposure, Thresholds }
+import ./disk { Sensor, max_wheels }
+import ./misfit { misfit }
+import ./sensing { Exposure, Thresholds, views_of }
 import ./suspects { from_bits }
 
 // Gives `decode`'s answer for the exposures, unless the lowest wheel moved in or near a carry, or
@@ -14,6 +15,20 @@ import ./suspects { from_bits }
 pub fn decode_burst(exposures: [Exposure], second_look: Exposure, thresholds: Thresholds) -> Reading
     fails Refusal {
   require 1 <= exposures.size <= max_wheels
+
+  spec is_moving = two_sensors_flip(exposures[0], second_look, thresholds)
+    and not is_clear_of_a_carry(exposures[0], second_look, thresholds)
+
+  claim if is_moving { fails Refusal { reason: :moving, suspects: from_bits(0) } }
+
+  // Otherwise `decode`'s answer stands, unless it needs a bad sensor to explain it.
+  claim if succeeds { decode(exposures, thresholds) returns result }
+  claim if not is_moving and decode(exposures, thresholds) fails refusal { fails refusal }
+  claim if not is_moving and decode(exposures, thresholds) returns reading {
+    succeeds
+      or (misfit(views_of(exposures, thresholds), reading.value) > 0
+        and fails Refusal { reason: :ambiguous, suspects: reading.suspects })
+  }
 
   if has_moved(exposures[0], second_look, thresholds)
       and not is_clear_of_a_carry(exposures[0], second_look, thresholds) {
@@ -28,8 +43,29 @@ pub fn decode_burst(exposures: [Exposure], second_look: Exposure, thresholds: Th
   reading
 }
 
+// Whether a sensor clearly sees a slot at one look, and solid disk at the other.
+pub spec fn flips(
+  first: Exposure,
+  second: Exposure,
+  sensor: Sensor,
+  thresholds: Thresholds,
+) -> Bool {
+  (first.sees_slot(sensor, thresholds) and second.sees_disk(sensor, thresholds))
+    or (first.sees_disk(sensor, thresholds) and second.sees_slot(sensor, thresholds))
+}
+
+pub spec fn two_sensors_flip(first: Exposure, second: Exposure, thresholds: Thresholds) -> Bool {
+  any a: Sensor {
+    any b: Sensor {
+      a != b and flips(first, second, a, thresholds) and flips(first, second, b, thresholds)
+    }
+  }
+}
+
 // One sensor isn't enough, since it can change on the edge of a slot while the wheel stands still.
 fn has_moved(first_look: Exposure, second_look: Exposure, thresholds: Thresholds) -> Bool {
+  claim result == two_sensors_flip(first_look, second_look, thresholds)
+
   first = first_look.view(thresholds)
   second = second_look.view(thresholds)
   ((first.open & second.blocked) | (first.blocked & second.open)).count_ones() >= 2

@@ -1,12 +1,12 @@
-// The rules that a user relies on, stated of the calls that they can import. `read`'s own
-// claims say that it does what `decode` does with its samples, so these rules hold of it too.
+// The rules that a user relies on, stated of the calls that they can import. `read`'s own claims
+// say that it gives `decode_burst`'s answer for its samples, and that is `decode`'s or a refusal.
 
 part proofs/readings
 
 import ./disk { Sector, Sensor, Tracks, Wheel, has_track, max_wheels, sectors_per_turn, slots }
 import ./gears { carried, full_turn }
 import ./mechanism {
-  are_geared, are_healthy_but, first_sector, is_healthy, last_sector, slots_of, turned,
+  are_geared, are_healthy_but, first_sector, is_healthy, is_unclear, last_sector, slots_of, turned,
 }
 import ./meterwheels {
   Exposure, Optics, Reading, Refusal, Tally, Thresholds, WheelCount, decode, read,
@@ -15,6 +15,7 @@ import ./misfit {
   are_distant, contradictions, fits_best, follows, is_ambiguous, is_the_reading, misfit,
   misfit_from, position_of, value_count,
 }
+import ./movement { decode_burst, flips, two_sensors_flip }
 import ./sensing { View, views_of }
 
 // No answer from the optics makes `read` panic. The claim can't go on `read` itself, where it would
@@ -114,14 +115,52 @@ pub proof fn one_unclear_sensor_is_outvoted(
 ) {
   require wheel < exposures.size <= max_wheels, are_geared(angles)
   require are_healthy_but(wheel, sensor, exposures, angles, thresholds)
-  require not exposures[wheel].sees_slot(sensor, thresholds)
-  require not exposures[wheel].sees_disk(sensor, thresholds)
+  require is_unclear(exposures[wheel], sensor, thresholds)
 
   claim decode(exposures, thresholds) succeeds
 
   wheels_are_seen(exposures, thresholds, angles, wheel, sensor)
   unclear_is_not_wrong(exposures[wheel], thresholds, angles[wheel], sensor)
   no_distant_tie(views_of(exposures, thresholds), angles, wheel)
+}
+
+// Rule 1 for `read`. The second look never costs a still meter its reading, even if it's on an
+// edge, and has one sensor that gives no clear verdict. The wheel is -1 if there's no such sensor.
+pub proof fn still_meter_is_always_read(
+  exposures: [Exposure],
+  second_look: Exposure,
+  thresholds: Thresholds,
+  angles: [Int],
+  wheel: Int,
+  sensor: Sensor,
+) {
+  require -1 <= wheel < exposures.size, 1 <= exposures.size <= max_wheels, are_geared(angles)
+  require are_healthy_but(wheel, sensor, exposures, angles, thresholds)
+  require are_healthy_but(wheel, sensor, [second_look], angles[..1], thresholds)
+  require wheel == -1 or is_unclear(exposures[wheel], sensor, thresholds)
+
+  claim decode_burst(exposures, second_look, thresholds) succeeds
+
+  views = views_of(exposures, thresholds)
+  wheels_are_seen(exposures, thresholds, angles, wheel, sensor)
+  if wheel >= 0 {
+    unclear_is_not_wrong(exposures[wheel], thresholds, angles[wheel], sensor)
+  }
+
+  no_distant_tie(views, angles, wheel)
+  true_value_fits(views, angles, -1)
+  prove every value in 0..value_count(views.size) {
+    if fits_best(views, value) { misfit(views, value) == 0 }
+  }
+
+  // Only a sensor on an edge can flip, and a beam has one edge at most.
+  beam_has_one_edge(angles[0])
+  edges = slots_of(first_sector(angles[0])) ^ slots_of(last_sector(angles[0]))
+  prove every each: Sensor {
+    if flips(exposures[0], second_look, each, thresholds) { has_track(edges, each) }
+  }
+
+  prove not two_sensors_flip(exposures[0], second_look, thresholds)
 }
 
 // Rules 4 and 5. Say that a meter has been billed for some counts in all, and now reads as another
