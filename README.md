@@ -78,12 +78,12 @@ suspects.
 ## What's proved
 These hold for one to nine wheels and any thresholds, and proved.stet states the main ones.
 
-**Readings**
-- A meter with healthy sensors is always read, as the value just before or just after its lowest
+**Readings**, by `decode`
+- A still meter with healthy sensors is always read, as the value just before or just after its lowest
   wheel's position. That covers every point of a carry or a rollover, and any mix of play.
-- Whatever levels one bad sensor gives, a read is refused, or is within one count of the last value
-  that the lowest wheel reached. So 125.85 reads as 124, 125 or 126. If that sensor gives no clear
-  verdict, as when it's saturated or stuck half lit, the read isn't refused.
+- Whatever levels one bad sensor gives, a still meter is refused, or read within one count of the
+  last value that the lowest wheel reached. So 125.85 reads as 124, 125 or 126. If that sensor gives
+  no clear verdict, as when it's saturated or stuck half lit, the read isn't refused.
 - For any levels at all, a reading is a value that contradicts the fewest sensors, and any other
   that does is one count later. `decode` refuses if two distant values tie, on whichever wheel they
   differ, or if a wheel has no sensor that's clearly lit or none that's clearly dark. It refuses
@@ -107,6 +107,9 @@ third uses misfit.stet's count of contradicted sensors.
   first look, except that a reading which contradicts a sensor may be refused as `ambiguous`.
 - It always reads a still meter whose sensors are healthy, or all but one that gives no clear
   verdict, whatever a sensor on an edge says at either look.
+- With healthy sensors, and water running steadily forward at up to eight counts in a burst, a meter
+  is refused, or read as the value just before or just after where its lowest wheel was first seen.
+  This assumes that the looks are evenly spaced, and that each gear's play holds for the burst.
 - No levels make `decode` or `read` panic. `decode` always ends, and never uses the heap.
 
 **Billing**
@@ -117,8 +120,8 @@ third uses misfit.stet's count of contradicted sensors.
   behind, unless the limit reaches round the register to it. Within those bounds the total follows
   the furthest reading so far, so errors don't add up.
 - Whatever the limit, a tally that starts right never gets more than a count ahead of the water,
-  even if a different sensor is bad at each read. This assumes the meter in mechanism.stet, and that
-  it doesn't run backward.
+  even if a different sensor is bad at each read. This assumes the meter in mechanism.stet, that it
+  stands still during each read, and that it doesn't run backward.
 
 ## What's only tested
 - Which sensors are named as suspects. A healthy meter has none. With one bad sensor, a refusal
@@ -128,8 +131,8 @@ third uses misfit.stet's count of contradicted sensors.
   one bad sensor, even one that comes and goes. It's exact again once the sensor is mended and the
   meter has moved on to a whole count.
 - That the simulator is a meter of the kind that the proofs assume.
-- That a healthy meter whose water runs steadily forward, at up to eight counts in a burst, is
-  refused or read as a value that it passed.
+- That a healthy meter is still read, and not refused, while its water runs slowly or well clear of a
+  carry.
 - That `read` builds into firmware. test/firmware.sh makes that build in `stet test --scripts`.
 - The wording of refusals and errors.
 
@@ -146,6 +149,8 @@ time, as are the simulator's sums.
   - uneven or backward flow, such as a surge between two wheels' samples, or one that runs back
     before the second look
   - a bad sensor on the lowest wheel that hides the movement.
+- Water that's too slow to count as movement uses up the margin that's kept for a bad sensor. So
+  one bad sensor on any wheel can then misread a carry by ten counts or more.
 - While the water runs, some reads are refused that would have been right. So is one of a still
   meter, if a bad sensor on the lowest wheel flips between the looks along with one on an edge. That
   refusal names no suspect. Rarely, one bad sensor during a carry looks just like creeping water,

@@ -8,12 +8,14 @@ part proofs/creep
 
 import ./disk { Sector, max_wheels, sectors_per_turn, slots }
 import ./gears { carried }
-import ./misfit { contradictions, misfit, misfit_from, position_of }
+import ./mechanism { first_sector, last_sector, slots_of, turned }
+import ./misfit { contradictions, last_digits, misfit, misfit_from, position_of, value_count }
 import ./sensing { Exposure, Thresholds, View, views_of }
 
 const most_play = 20
 
-// The furthest that the lowest wheel can go while only one of its sensors clearly changes.
+// The furthest that the lowest wheel can go while only one of its sensors clearly changes, which is
+// across two sectors.
 const most_creep = 53
 
 // This reaches half a turn past either end of the digits.
@@ -40,6 +42,10 @@ pub fn could_have_misled(
   // A value that contradicts no sensor is never doubted.
   claim if misfit(views, value) == 0 { not result }
 
+  // One that's wrong for some creeping meter always is.
+  spec last = second_look.view(thresholds)
+  claim if could_be_misread(views, last, value) { result }
+
   var spans = [Span { low: 0, high: 0 }; max_wheels]
   for wheel, exposure in exposures {
     invariant are_spans(views[..wheel], spans[..wheel])
@@ -49,6 +55,11 @@ pub fn could_have_misled(
 
   end = span_of(second_look.view(thresholds)) else return false
   for start in spans[0].low..spans[0].high + 1 {
+    invariant every tried in spans[0].low..start {
+      not is_misread_from(views, last, value, spans[0], tried)
+    }
+
+    proof misread_value_differs(views, last, spans[..exposures.size], start, value)
     passed = (end.high - start).floor_mod(1000)
     if passed > most_creep { continue }
     lead = most_play + passed.ceil_div(exposures.size)
@@ -59,11 +70,11 @@ pub fn could_have_misled(
     if fits_another_value(spans[..exposures.size], start, lead, value) { return true }
   }
 
+  proof misreading_starts_in_span(views, last, spans[0], value)
   false
 }
 
-// Follows the gears up from one angle of the lowest wheel, and compares the digits with the
-// value's.
+// Whether the gears lead up from this angle of the lowest wheel to digits that aren't the value's.
 fn fits_another_value(spans: [Span], start: Angle, lead: Lead, value: Size) -> Bool {
   claim result == differs_at(spans, start, lead, value)
 
@@ -102,11 +113,19 @@ fn carry(angle: Int) -> Int {
   if angle < 0 { max(angle, -100) } else { (angle - 900).clamp(0, 100) }
 }
 
-// Where a wheel stands if its sensors are all healthy: in one sector, or on the edge after it.
+// Where a wheel stands if its sensors are all healthy: in one sector, or on the edge after it. A
+// sector reaches 12 either side of its middle, and a beam's width adds 2 to that.
 fn span_of(view: View) -> Span? {
   claim if result is some(span) { is_span(view, span) }
+  claim if result is none {
+    every angle in 0..1000 { not shows_at(view, angle) }
+  }
 
   for sector, tracks in slots {
+    invariant every earlier in 0..sector {
+      not is_inside(view, earlier) and not is_on_edge(view, earlier)
+    }
+
     next = slots[(sector + 1) % sectors_per_turn]
     if view.open == tracks and view.blocked == tracks ^ 0x7f {
       proof sector_is_span(view, sector)

@@ -16,6 +16,35 @@ pub spec fn are_geared(angles: [Int]) -> Bool {
   }
 }
 
+// Where a wheel stands once this much water has passed, if each gear's play holds still.
+pub spec fn angle_of(wheel: Int, water: Int, play: [Int]) -> Int {
+  require 0 <= wheel < play.size
+
+  if wheel == 0 { water } else { turned(angle_of(wheel - 1, water, play) + play[wheel]) }
+}
+
+// Where each wheel stands at its own look, given the water that has passed by each look of a burst.
+pub spec fn angles_seen(waters: [Int], play: [Int]) -> [Int] {
+  require play.size <= waters.size
+
+  claim result.size == play.size
+  claim every wheel in 0..play.size { result[wheel] == angle_of(wheel, waters[wheel], play) }
+
+  range_list(0, play.size).map(wheel => angle_of(wheel, waters[wheel], play))
+}
+
+// Whether each gear has no more than a fifth of a digit of play, and the water runs forward with
+// no more than an even share, rounded up, passing from one look to the next. The last is the second
+// look at the lowest wheel.
+pub spec fn is_steady(waters: [Int], play: [Int]) -> Bool {
+  wheels = play.size
+  waters.size == wheels + 1 and every look in 0..wheels {
+    -20 <= play[look] <= 20
+      and waters[0] <= waters[look] <= waters[look + 1] <= waters[wheels]
+      and waters[look + 1] - waters[look] <= (waters[wheels] - waters[0]).ceil_div(wheels)
+  }
+}
+
 // The sectors under the two sides of a beam that's five hundredths wide. They differ on an edge.
 pub spec fn first_sector(angle: Int) -> Int { (angle + 12 - 2).floor_div(25) }
 pub spec fn last_sector(angle: Int) -> Int { (angle + 12 + 2).floor_div(25) }
@@ -38,6 +67,10 @@ pub spec fn is_healthy(
     (false, false) => exposure.sees_disk(sensor, thresholds)
     else => true
   }
+}
+
+pub spec fn all_are_healthy(exposure: Exposure, angle: Int, thresholds: Thresholds) -> Bool {
+  every sensor: Sensor { is_healthy(exposure, sensor, angle, thresholds) }
 }
 
 // Every sensor but one is healthy, and that one may give any levels at all.

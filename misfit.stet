@@ -54,6 +54,17 @@ pub spec fn value_count(wheels: Int) -> Int {
   if wheels <= 0 { 1 } else { 10 * value_count(wheels - 1) }
 }
 
+// What some wheels show after this many counts.
+pub spec fn last_digits(count: Int, wheels: Int) -> Int {
+  claim 0 <= result < value_count(wheels)
+
+  if wheels <= 0 {
+    0
+  } else {
+    10 * last_digits(count.floor_div(10), wheels - 1) + count.floor_mod(10)
+  }
+}
+
 // Whether the register can show this value, and no other has fewer wrong sensors.
 pub spec fn fits_best(views: [View], value: Int) -> Bool {
   opaque

@@ -30,6 +30,15 @@ pub fn decode_burst(exposures: [Exposure], second_look: Exposure, thresholds: Th
         and fails Refusal { reason: :ambiguous, suspects: reading.suspects })
   }
 
+  // Nor is a value given that would be wrong if the meter were healthy and creeping.
+  claim if succeeds {
+    not creep.could_be_misread(
+      views_of(exposures, thresholds),
+      second_look.view(thresholds),
+      result.value,
+    )
+  }
+
   if has_moved(exposures[0], second_look, thresholds)
       and not is_clear_of_a_carry(exposures[0], second_look, thresholds) {
     fail Refusal { reason: :moving, suspects: from_bits(0) }
@@ -72,11 +81,18 @@ fn has_moved(first_look: Exposure, second_look: Exposure, thresholds: Thresholds
 }
 
 // While the lowest wheel goes forward from 1 to 7, the others are locked whatever their play.
-fn is_clear_of_a_carry(
+pub fn is_clear_of_a_carry(
   first_look: Exposure,
   second_look: Exposure,
   thresholds: Thresholds,
 ) -> Bool {
+  claim result
+    == (decode([first_look], thresholds) returns earlier
+      and decode([second_look], thresholds) returns later
+      and earlier.value is 1..=7
+      and later.value is 1..=7
+      and later.value >= earlier.value)
+
   first = decode([first_look], thresholds) catch _ { return false }
   second = decode([second_look], thresholds) catch _ { return false }
   1 <= first.value <= second.value <= 7

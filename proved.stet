@@ -1,21 +1,23 @@
 // The rules that a user relies on, stated of the calls that they can import. `read`'s own claims
 // say that it gives `decode_burst`'s answer for its samples, and that is `decode`'s or a refusal.
 
-part proofs/readings
+part proofs/readings, proofs/flowing
 
+import ./creep { Angles, could_be_misread, is_misread, most_passed, next_sector_is_creep, shows }
 import ./disk { Sector, Sensor, Tracks, Wheel, has_track, max_wheels, sectors_per_turn, slots }
 import ./gears { carried, full_turn }
 import ./mechanism {
-  are_geared, are_healthy_but, first_sector, is_healthy, is_unclear, last_sector, slots_of, turned,
+  all_are_healthy, angle_of, angles_seen, are_geared, are_healthy_but, first_sector, is_healthy,
+  is_steady, is_unclear, last_sector, slots_of, turned,
 }
 import ./meterwheels {
   Exposure, Optics, Reading, Refusal, Tally, Thresholds, WheelCount, decode, read,
 }
 import ./misfit {
-  are_distant, contradictions, fits_best, follows, is_ambiguous, is_the_reading, misfit,
-  misfit_from, position_of, value_count,
+  are_distant, contradictions, fits_best, follows, is_ambiguous, is_the_reading, last_digits,
+  misfit, misfit_from, position_of, value_count,
 }
-import ./movement { decode_burst, flips, two_sensors_flip }
+import ./movement { decode_burst, flips, is_clear_of_a_carry, two_sensors_flip }
 import ./sensing { View, views_of }
 
 // No answer from the optics makes `read` panic. The claim can't go on `read` itself, where it would
@@ -161,6 +163,37 @@ pub proof fn still_meter_is_always_read(
   }
 
   prove not two_sensors_flip(exposures[0], second_look, thresholds)
+}
+
+// Rule 1 with the water running. At up to eight counts in a burst, a healthy meter is refused, or
+// read as the value just before or just after where its lowest wheel was first seen.
+pub proof fn flowing_meter_reads_right(
+  exposures: [Exposure],
+  second_look: Exposure,
+  thresholds: Thresholds,
+  waters: [Int],
+  play: [Int],
+) {
+  spec wheels = exposures.size
+
+  require 1 <= wheels <= max_wheels, play.size == wheels, is_steady(waters, play)
+  require waters[wheels] - waters[0] <= 8_00
+  require are_healthy_but(-1, -1, exposures, angles_seen(waters, play), thresholds)
+  require all_are_healthy(second_look, waters[wheels], thresholds)
+
+  spec turn = value_count(wheels)
+  claim if decode_burst(exposures, second_look, thresholds) returns reading {
+    reading.value == waters[0].floor_div(100).floor_mod(turn)
+      or reading.value == waters[0].ceil_div(100).floor_mod(turn)
+  }
+
+  if not two_sensors_flip(exposures[0], second_look, thresholds) {
+    wrong_value_is_a_misreading(exposures, second_look, thresholds, waters, play)
+  } else if is_clear_of_a_carry(exposures[0], second_look, thresholds) {
+    clear_wheel_carries_nothing(exposures[0], second_look, thresholds, waters[0], waters[wheels])
+    locked_meter_is_geared(waters, play)
+    healthy_meter_reads_right(exposures, thresholds, angles_seen(waters, play))
+  }
 }
 
 // Rules 4 and 5. Say that a meter has been billed for some counts in all, and now reads as another

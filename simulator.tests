@@ -1,4 +1,4 @@
-import ./mechanism { are_geared, are_healthy_but }
+import ./mechanism { all_are_healthy, angles_seen, are_geared, are_healthy_but, is_steady }
 import ./meterwheels { Exposure, Refusal, Thresholds, read }
 
 fn Meter.angles(self) -> List<Int> { List.filled_by(@wheels, wheel => @angle(wheel) % 1000) }
@@ -50,11 +50,13 @@ test lamp_adds {
   :inverted       => (0, 2000)
 }
 
-fn Meter.exposures(take self) -> List<Exposure> {
+// Each wheel in turn, and then the lowest again.
+fn Meter.looks(take self) -> List<Exposure> {
   wheels = @wheels
   with Optics = take self {
     Optics.power_on()
-    List.filled_by(wheels, wheel => {
+    List.filled_by(wheels + 1, look => {
+      wheel = look % wheels
       dark_before = Optics.sample(wheel) else panic("the wheel is there")
       Optics.lamps_on(wheel)
       lit = Optics.sample(wheel) else panic("the wheel is there")
@@ -78,6 +80,20 @@ test "it's the kind of meter that the proofs of the rules assume" (seed: u32) {
 
   meter.stray_light = u16(rng.below(2500))
   angles = List.filled_by(4, wheel => meter.angle(wheel))
-  exposures = meter.exposures()
+  exposures = meter.looks()[..4]
   claim are_geared(angles) and are_healthy_but(-1, -1, exposures, angles, Thresholds {})
+}
+
+test "so it is with the water running" (seed: u32) {
+  var rng = random.new(seed), meter = Meter(4, 2000_00 + rng.between(-10_00, 50), seed)
+  for edit play in meter.play { play = rng.between(-20, 20) }
+  meter.flow = rng.between(0, 50)
+
+  // Only a look's lit sample depends on where the wheel stands.
+  waters = List.filled_by(5, look => meter.water + (3 * look + 1) * meter.flow)
+  play = List.filled_by(4, wheel => Int(meter.play[wheel]))
+  looks = meter.looks()
+  claim is_steady(waters, play)
+    and are_healthy_but(-1, -1, looks[..4], angles_seen(waters, play), Thresholds {})
+    and all_are_healthy(looks[4], waters[4], Thresholds {})
 }

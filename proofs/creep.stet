@@ -1,7 +1,9 @@
-// Why following the gears never doubts a value that contradicts no sensor.
+// Why following the gears never doubts a value that contradicts no sensor, and always doubts one
+// that's wrong for a creeping meter.
 //
-// Such a value has each wheel in a sector that its span lies in, and a gear's reach from there is
-// too short to meet the next wheel's span at any other digit.
+// A gear's reach from one sector is too short to meet the next wheel's span at two digits. So the
+// digits that are found are the value's own in the first case (`perfect_value_never_differs`), and
+// the meter's in the second (`misread_value_differs`).
 
 part of creep
 
@@ -17,9 +19,14 @@ spec fn Span.is_ever_in(self, sector: Int) -> Bool {
 
 // A wheel's span ends with a sector, and lies in each one that contradicts none of its sensors.
 spec fn is_span(view: View, span: Span) -> Bool {
-  span.high.floor_mod(25) == 14 and 0 <= span.high - span.low <= 28 and every sector: Sector {
-    if contradictions(view, sector) == 0 { span.is_ever_in(sector) }
-  }
+  span.high.floor_mod(25) == 14
+    and 0 <= span.high - span.low <= 28
+    and (every sector: Sector {
+      if contradictions(view, sector) == 0 { span.is_ever_in(sector) }
+    })
+    and every angle in 0..1000 {
+      if shows_at(view, angle) { span.in_this_turn(angle) <= span.high }
+    }
 }
 
 spec fn are_spans(views: [View], spans: [Span]) -> Bool {
@@ -170,4 +177,206 @@ proof fn perfect_value_never_differs(
   angle = nearest(start, value)
   perfect_fit_is_in_span(views, spans, 0, value, offset)
   perfect_fit_never_differs(views, spans, 0, Span { low: angle, high: angle }, lead, value, offset)
+}
+
+spec fn Span.in_this_turn(self, angle: Int) -> Int { @low + (angle - @low).floor_mod(1000) }
+
+spec fn is_inside(view: View, sector: Int) -> Bool {
+  view.open == slots_of(sector) and view.blocked == slots_of(sector) ^ 0x7f
+}
+
+spec fn is_on_edge(view: View, sector: Int) -> Bool {
+  view.open == slots_of(sector) & slots_of(sector + 1)
+    and view.blocked == (slots_of(sector) | slots_of(sector + 1)) ^ 0x7f
+}
+
+// Whether healthy sensors could give this view of a wheel at this angle.
+pub spec fn shows(view: View, angle: Int) -> Bool { shows_at(view, angle.floor_mod(1000)) }
+
+spec fn shows_at(view: View, angle: Int) -> Bool {
+  first = first_sector(angle)
+  last = last_sector(angle)
+  is_inside(view, first) or is_inside(view, last) or (first != last and is_on_edge(view, first))
+}
+
+pub spec fn are_geared_ahead(angles: [Int], lead: Int) -> Bool {
+  every wheel in 1..angles.size {
+    turned(angles[wheel - 1] - 20) <= angles[wheel] <= turned(angles[wheel - 1] + lead)
+  }
+}
+
+// The most water that can have passed from an angle to the second look. It's a whole turn if that
+// look isn't of healthy sensors.
+pub spec fn most_passed(start: Int, last: View) -> Int {
+  if span_of(last) is some(end) { (end.high - start).floor_mod(1000) } else { 1000 }
+}
+
+// Whether a healthy meter could creep through these angles, and the value isn't beside the first.
+pub spec fn is_misread(views: [View], last: View, angles: [Int], value: Int) -> Bool {
+  angles.size == views.size
+    and views.size >= 1
+    and (every wheel in 0..views.size { shows(views[wheel], angles[wheel]) })
+    and most_passed(angles[0], last) <= 53
+    and are_geared_ahead(angles, 20 + most_passed(angles[0], last).ceil_div(views.size))
+    and 0 <= value < value_count(views.size)
+    and value != last_digits(angles[0].floor_div(100), views.size)
+    and value != last_digits(angles[0].ceil_div(100), views.size)
+}
+
+// Every wheel's angle, with no limit on its size.
+pub spec data Angles { all: List<Int> }
+
+pub spec fn could_be_misread(views: [View], last: View, value: Int) -> Bool {
+  any angles: Angles { is_misread(views, last, angles.all, value) }
+}
+
+// The same, with the lowest wheel at this angle of its span.
+spec fn is_misread_from(views: [View], last: View, value: Int, span: Span, start: Int) -> Bool {
+  any angles: Angles {
+    is_misread(views, last, angles.all, value) and span.in_this_turn(angles.all[0]) == start
+  }
+}
+
+proof fn misreading_starts_in_span(views: [View], last: View, span: Span, value: Int) {
+  require views.size >= 1, is_span(views[0], span)
+  require every start in span.low..=span.high {
+    not is_misread_from(views, last, value, span, start)
+  }
+
+  claim not could_be_misread(views, last, value)
+
+  prove every angles: Angles { not is_misread(views, last, angles.all, value) } by {
+    start = span.in_this_turn(angles.all[0])
+    prove shows(views[0], angles.all[0])
+    prove span.low <= start <= span.high
+    prove is_misread_from(views, last, value, span, start)
+  }
+}
+
+// A wheel that's gone no further than the next sector has only crept.
+pub proof fn next_sector_is_creep(start: Int, end: Int, last: View, sector: Int) {
+  require start <= end, shows(last, end), contradictions(last, sector) == 0
+  require first_sector(end) <= sector <= last_sector(end), sector <= last_sector(start) + 1
+  claim end - start <= most_passed(start, last) <= 53
+
+  prove contradictions(last, sector.floor_mod(40)) == 0
+  prove span_of(last) is some(span) and span.is_ever_in(sector)
+}
+
+// Whether a gear's reach from this span is too short to hold a sector at two digits.
+spec fn Span.is_narrow(self, lead: Int) -> Bool {
+  @high + lead <= 25 * (@low + 14).floor_div(25) + 60
+}
+
+proof fn place_finds_the_digit(
+  below: Span,
+  lead: Lead,
+  seen: Span,
+  angle: Int,
+  digit: Int,
+  offset: Int,
+) {
+  require below.low <= angle <= below.high, below.is_narrow(lead)
+  require 0 <= digit < 10, turned(angle - 20) <= offset <= turned(angle + lead)
+  require seen.high.floor_mod(25) == 14, seen.high - seen.low <= 28
+  require seen.in_this_turn(100 * digit + offset) <= seen.high
+  claim place_above(below, lead, seen) is some((found, span))
+    and found == digit
+    and span.low <= 100 * digit + offset <= span.high
+    and span.is_narrow(46)
+}
+
+// The count is that of the wheel below, with its whole turns.
+proof fn true_digits_are_found(
+  views: [View],
+  spans: [Span],
+  angles: [Int],
+  wheel: Int,
+  below: Span,
+  lead: Lead,
+  count: Int,
+  rest: Int,
+  differs: Bool,
+) {
+  require are_spans(views, spans), angles.size == views.size, 1 <= wheel <= views.size
+  require are_geared_ahead(angles, lead),
+    every each in 0..views.size { shows(views[each], angles[each]) }
+
+  spec above = count.floor_div(10)
+  spec angle = angles[wheel - 1] - 1000 * above
+
+  require below.low <= angle <= below.high, wheel == views.size or below.is_narrow(lead)
+  require views.size <= 2 or lead <= 46, 0 <= rest < value_count(views.size - wheel)
+  decreases views.size - wheel
+
+  claim differs_from(spans, wheel, below, lead, rest, differs)
+    == (differs or rest != last_digits(above, views.size - wheel))
+
+  if wheel == views.size { return }
+  digit = above.floor_mod(10)
+  place_finds_the_digit(below, lead, spans[wheel], angle, digit, angles[wheel] - 100 * above)
+  if place_above(below, lead, spans[wheel]) is some((_, span)) {
+    true_digits_are_found(
+      views,
+      spans,
+      angles,
+      wheel + 1,
+      span,
+      lead,
+      above,
+      rest.floor_div(10),
+      differs or digit != rest.floor_mod(10),
+    )
+  }
+}
+
+proof fn misread_angles_differ(
+  views: [View],
+  last: View,
+  spans: [Span],
+  angles: [Int],
+  start: Angle,
+  value: Int,
+) {
+  require are_spans(views, spans), is_misread(views, last, angles, value)
+  require spans[0].in_this_turn(angles[0]) == start
+
+  spec passed = most_passed(start, last)
+  spec lead = 20 + passed.ceil_div(views.size)
+  claim passed <= 53 and differs_at(spans, start, lead, value)
+
+  angle = nearest(start, value)
+  offset = angle - 100 * value.floor_mod(10)
+  count = (angles[0] - offset).floor_div(100)
+  prove most_passed(angles[0], last) == passed
+  true_digits_are_found(
+    views,
+    spans,
+    angles,
+    1,
+    Span { low: angle, high: angle },
+    lead,
+    count,
+    value.floor_div(10),
+    not (-100 < offset < 100),
+  )
+}
+
+proof fn misread_value_differs(views: [View], last: View, spans: [Span], start: Angle, value: Int) {
+  require are_spans(views, spans), views.size >= 1
+
+  spec passed = most_passed(start, last)
+  spec lead = 20 + passed.ceil_div(views.size)
+  claim if is_misread_from(views, last, value, spans[0], start) {
+    passed <= 53 and differs_at(spans, start, lead, value)
+  }
+
+  prove every angles: Angles {
+    if is_misread(views, last, angles.all, value)
+        and spans[0].in_this_turn(angles.all[0]) == start {
+      passed <= 53 and differs_at(spans, start, lead, value)
+    }
+  } by {
+    misread_angles_differ(views, last, spans, angles.all, start, value)
+  }
 }

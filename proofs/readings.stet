@@ -147,17 +147,6 @@ proof fn carried_by_turns(count: Int, offset: Int) {
   claim carried(4 * count + offset) == 4 * count.floor_div(10) + carried(position_of(count, offset))
 }
 
-// What some wheels show after this many counts.
-spec fn last_digits(count: Int, wheels: Int) -> Int {
-  claim 0 <= result < value_count(wheels)
-
-  if wheels <= 0 {
-    0
-  } else {
-    10 * last_digits(count.floor_div(10), wheels - 1) + count.floor_mod(10)
-  }
-}
-
 proof fn last_digits_wrap(count: Int, wheels: Int) {
   require 0 <= wheels
   claim last_digits(count, wheels) == count.floor_mod(value_count(wheels))
