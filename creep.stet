@@ -48,8 +48,6 @@ pub fn could_have_misled(
 
   var spans = [Span { low: 0, high: 0 }; max_wheels]
   for wheel, exposure in exposures {
-    invariant are_spans(views[..wheel], spans[..wheel])
-
     spans[wheel] = span_of(exposure.view(thresholds)) else return false
   }
 

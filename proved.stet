@@ -161,8 +161,6 @@ pub proof fn still_meter_is_always_read(
   prove every each: Sensor {
     if flips(exposures[0], second_look, each, thresholds) { has_track(edges, each) }
   }
-
-  prove not two_sensors_flip(exposures[0], second_look, thresholds)
 }
 
 // Rule 1 with the water running. At up to eight counts in a burst, a healthy meter is refused, or

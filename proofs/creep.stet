@@ -123,7 +123,6 @@ proof fn perfect_fit_never_differs(
 
   if wheel + 1 == views.size { return }
   rest = value.floor_div(10)
-  unfold misfit_from(views, wheel, value, offset)
   next = if misfit_from(views, wheel + 1, rest, carried(position - 1)) == 0 {
     carried(position - 1)
   } else if misfit_from(views, wheel + 1, rest, carried(position)) == 0 {
@@ -146,7 +145,6 @@ proof fn perfect_fit_is_in_span(views: [View], spans: [Span], wheel: Int, value:
   spec position = position_of(value, offset)
   claim spans[wheel].is_ever_in(position)
 
-  unfold misfit_from(views, wheel, value, offset)
   prove contradictions(views[wheel], position.floor_mod(40)) == 0
 }
 
@@ -248,7 +246,6 @@ proof fn misreading_starts_in_span(views: [View], last: View, span: Span, value:
   prove every angles: Angles { not is_misread(views, last, angles.all, value) } by {
     start = span.in_this_turn(angles.all[0])
     prove shows(views[0], angles.all[0])
-    prove span.low <= start <= span.high
     prove is_misread_from(views, last, value, span, start)
   }
 }

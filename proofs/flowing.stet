@@ -182,14 +182,6 @@ proof fn some_sectors_are_alike(
       and ((a ^ d).count_ones() <= 1 or (b ^ d).count_ones() <= 1)) by bits
 }
 
-proof fn step_is_steady(waters: [Int], play: [Int], wheel: Int) {
-  require is_steady(waters, play), 1 <= wheel < play.size
-  claim -20 <= play[wheel] <= 20
-  claim 0
-    <= waters[wheel] - waters[wheel - 1]
-    <= (waters[play.size] - waters[0]).ceil_div(play.size)
-}
-
 // A healthy meter that didn't count as moving is one of those that the check for creep looks for.
 proof fn wrong_value_is_a_misreading(
   exposures: [Exposure],
@@ -224,7 +216,6 @@ proof fn wrong_value_is_a_misreading(
   prove every wheel in 1..wheels {
     turned(angles[wheel - 1] - 20) <= angles[wheel] <= turned(angles[wheel - 1] + lead)
   } by {
-    step_is_steady(waters, play, wheel)
     creep_adds_to_play(wheel, waters[wheel - 1], waters[wheel], play, lead)
   }
 
