@@ -3,21 +3,22 @@
 ## Open questions about the spec
 - **Is `ambiguous` the right refusal for water that's too slow to count as movement?** The second
   look alone doesn't keep rule 1. With worn gears and about 0.025 of a count a sample, only one
-  sensor changes, and a healthy meter is still a thousand counts out. So `read` also refuses just
-  the levels that such a meter could give, if the reading would be wrong for it. A still meter with
+  sensor changes, and a healthy meter is still a thousand counts out. So `read` also refuses
+  levels that such a meter could give, if the reading would be wrong for it. A still meter with
   one bad sensor can give the same levels, so the refusal is `ambiguous`, which names suspects, and
   not `moving`.
-- **Should rule 3 hold while the water runs?** It's taken to be about a meter that stands still. Water
-  that's too slow to count as movement, together with one bad sensor on any wheel, can misread a
-  carry by ten counts or more. Preventing it would mean refusing more reads than the owner asked for.
+- **Should rule 3 hold while the water runs?** It's taken to be about a meter that stands still.
+  Water that's too slow to count as movement, together with one bad sensor on any wheel, can misread
+  a carry by ten counts or more. Preventing it would mean refusing more reads than the owner asked
+  for.
 
 ## Rules that must always hold
 1. With healthy sensors, my meter is always read while it stands still, as the value just before or
    just after where its wheels stand, even on the edge of a slot or in the middle of a carry across
    all of them. With water running steadily forward at up to eight counts in a burst, it's either
    refused or read as a value from just before where it started to just after where it ended.
-2. If distant readings fit equally well, I'm billed for none of them. Readings are distant if they're
-   more than one count apart, going round the register, so 999 and 000 are neighbors.
+2. If distant readings fit equally well, I'm billed for none of them. Readings are distant if
+   they're more than one count apart, going round the register, so 999 and 000 are neighbors.
 3. While my meter stands still, one bad sensor never puts my reading off by more than one count from
    the last value that the lowest wheel reached. So 125.85 can read as 124.
 4. When my meter rolls over from all nines, I'm billed for exactly the water that passed.

@@ -53,8 +53,8 @@ cc -O2 -ffreestanding -c tmp/firmware/meter_rt.c -o tmp/firmware/meter_rt.o
 ```
 
 Link your firmware with meter_rt.o and libmeter.a, and define the five `meter_Optics_` functions
-that meter.h declares. They need nothing else but `memset`, `memmove` and `memcmp`. To ship it, write
-`release` in place of `build`.
+that meter.h declares. Those files need nothing else but `memset`, `memmove` and `memcmp`. To ship
+it, write `release` in place of `build`.
 
 ## The meter that it expects
 Each wheel has seven lamps and sensors, and the disk in disk.stet, which has four sectors to a
@@ -79,8 +79,8 @@ suspects.
 These hold for one to nine wheels and any thresholds, and proved.stet states the main ones.
 
 **Readings**, by `decode`
-- A still meter with healthy sensors is always read, as the value just before or just after its lowest
-  wheel's position. That covers every point of a carry or a rollover, and any mix of play.
+- A still meter with healthy sensors is always read, as the value just before or just after its
+  lowest wheel's position. That covers every point of a carry or a rollover, and any mix of play.
 - Whatever levels one bad sensor gives, a still meter is refused, or read within one count of the
   last value that the lowest wheel reached. So 125.85 reads as 124, 125 or 126. If that sensor gives
   no clear verdict, as when it's saturated or stuck half lit, the read isn't refused.
@@ -103,8 +103,8 @@ third uses misfit.stet's count of contradicted sensors.
   none lit, even if a sample fails. A failed sample never leads to a reading.
 - It samples each wheel dark, lit and dark, and then the lowest again, and judges those levels by
   your thresholds.
-- It refuses as `moving` just when "Running water" says. Otherwise it gives `decode`'s answer for the
-  first look, except that a reading which contradicts a sensor may be refused as `ambiguous`.
+- It refuses as `moving` just when "Running water" says. Otherwise it gives `decode`'s answer for
+  the first look, except that a reading which contradicts a sensor may be refused as `ambiguous`.
 - It always reads a still meter whose sensors are healthy, or all but one that gives no clear
   verdict, whatever a sensor on an edge says at either look.
 - With healthy sensors, and water running steadily forward at up to eight counts in a burst, a meter
@@ -124,14 +124,14 @@ third uses misfit.stet's count of contradicted sensors.
   stands still during each read, and that it doesn't run backward.
 
 ## What's only tested
-- Which sensors are named as suspects. A healthy meter has none. With one bad sensor, a refusal
-  names it, and the simulator has six kinds of fault to try that on. The search's part in this is
-  compared with a plain version that tries every combination.
+- Which sensors are named as suspects. On a still meter, healthy sensors give none. With one bad
+  sensor, a refusal names it, and the simulator has six kinds of fault to try that on. The search's
+  part in this is compared with a plain version that tries every combination.
 - That the total doesn't fall behind the water. Through many rollovers, it stays within a count with
   one bad sensor, even one that comes and goes. It's exact again once the sensor is mended and the
   meter has moved on to a whole count.
 - That the simulator is a meter of the kind that the proofs assume.
-- That a healthy meter is still read, and not refused, while its water runs slowly or well clear of a
+- That a healthy meter is read, and not refused, while its water runs slowly or well clear of a
   carry.
 - That `read` builds into firmware. test/firmware.sh makes that build in `stet test --scripts`.
 - The wording of refusals and errors.
@@ -173,5 +173,5 @@ time, as are the simulator's sums.
 
 ## Speed
 On one desktop core, decoding nine wheels takes about 0.4 µs, and 2.5 µs when most sensors are
-fogged. The power to the optics is already off by then. To measure it, run
-`stet build bench/main.stet -o tmp/bench && tmp/bench`.
+fogged. `read`'s checks for movement add about 3 µs. The power to the optics is already off by then.
+To measure decoding, run `stet build bench/main.stet -o tmp/bench && tmp/bench`.
