@@ -1,16 +1,7 @@
 # Notes
 
 ## Open questions about the spec
-- **Is `ambiguous` the right refusal for water that's too slow to count as movement?** The second
-  look alone doesn't keep rule 1. With worn gears and about 0.025 of a count a sample, only one
-  sensor changes, and a healthy meter is still a thousand counts out. So `read` also refuses
-  levels that such a meter could give, if the reading would be wrong for it. A still meter with
-  one bad sensor can give the same levels, so the refusal is `ambiguous`, which names suspects, and
-  not `moving`.
-- **Should rule 3 hold while the water runs?** It's taken to be about a meter that stands still.
-  Water that's too slow to count as movement, together with one bad sensor on any wheel, can misread
-  a carry by ten counts or more. Preventing it would mean refusing more reads than the owner asked
-  for.
+None.
 
 ## Rules that must always hold
 1. With healthy sensors, my meter is always read while it stands still, as the value just before or
@@ -28,7 +19,15 @@
 6. A read takes one brief burst of power, is never retried, and leaves the lamps and the power off
    whether it gives a reading or a refusal. After a panic, switching off is the caller's job, since
    cleanups in `read` would break rule 7.
-7. `read` builds into firmware that has no C library.
+7. `read` builds into firmware that has no C library. So do opening a saved account, a visit, and
+   saving it again.
+8. If my meter stands still within reach, with at most one bad sensor besides those set aside, a
+   visit sets no healthy sensor aside. A meter that's between two values is within reach if both are.
+9. If every bad sensor is set aside, however many there are, my still meter is refused or read within
+   one count, as in rule 3.
+10. A refused read bills nothing, even when it shows which sensor is bad.
+
+Rules 1 to 7 apply to an account's visit too, where a sensor counts as bad while it's set aside.
 
 ## Other rules
 - Each wheel has seven sensors, though two bad ones can then give a wrong reading.
@@ -52,3 +51,21 @@
 - A tally's limit applies to the readings and not to the water. With one bad sensor, two readings
   can be up to three counts further apart than the water that passed between them.
 - A tally can't see a whole turn of the register between two readings.
+- Water that's too slow to count as movement, but could have misled a read, is refused as
+  `ambiguous` and not as `moving`, since a still meter with one bad sensor can give the same levels.
+
+## Accounts
+- An account opens as a tally does, with no sensors set aside. It can be saved as plain numbers and
+  opened again, and then behaves the same. Numbers out of range are refused.
+- A visit's limit is three more than the sum of the allowances since the last accepted value, its own
+  included, but never over half a turn. A value is *within reach* if the tally, as the visit found
+  it, would accept it with that limit.
+- A visit makes one read, in which sensors that are set aside are treated as saturated at both looks.
+  It records the reading with its limit, or fails with the read's refusal or the tally's error.
+- A visit learns only if its read gives a reading or `ambiguous`. It judges the first look, without
+  the sensors already set aside. What it learns counts from the next visit, even if this one fails.
+- A value *fits* if the gears allow it with no sensor contradicted. A sensor is set aside if no value
+  fits, within reach or not; with it left out too, some value within reach fits, and that's true of
+  no other sensor; and each such value ends in 1 to 7.
+- A sensor is taken back when it clearly sees what it missed, a slot or solid disk, and with it
+  counted again some value within reach fits. Taking them all back by hand changes nothing else.
