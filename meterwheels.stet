@@ -37,6 +37,28 @@ pub port Optics {
 // Reads the meter. It never retries, so the energy that a read can take is known beforehand.
 pub fn read(wheels: WheelCount, thresholds: Thresholds = Thresholds {}) -> Reading fails Refusal
     uses Optics {
+  // One burst is all that it does with the hardware.
+  claim burst.calls.size == 1 and burst(wheels) called
+  claim never uses Optics except [burst]
+
+  // If every sample is answered, it does what `decode_burst` does with those levels and thresholds.
+  claim before movement.decode_burst(given, second_look, used) {
+    used == thresholds
+      and given.size == wheels
+      and are_samples(Optics.sample.calls, given + [second_look])
+  }
+
+  claim if succeeds { movement.decode_burst returned result }
+  claim if fails refusal {
+    movement.decode_burst failed refusal or Optics.sample returned none
+  }
+
+  looks = burst(wheels)
+  movement.decode_burst(looks[..wheels], looks[wheels], thresholds)
+}
+
+// Returns a look at each wheel from the lowest, and then a second look at the lowest.
+internal fn burst(wheels: WheelCount) -> [Exposure; disk.max_wheels + 1] fails Refusal uses Optics {
   // There's one burst of power, and all the work on the hardware is inside it.
   claim Optics.power_on.calls.size == 1 and Optics.power_off.calls.size == 1
   claim before Optics.power_off() { Optics.power_on called }
@@ -70,16 +92,10 @@ pub fn read(wheels: WheelCount, thresholds: Thresholds = Thresholds {}) -> Readi
     taken % 3 == 1 and wheel == wheel_at(taken / 3, wheels)
   }
 
-  // If every sample is answered, it does what `decode_burst` does with those levels and thresholds.
-  claim before movement.decode_burst(given, second_look, used) {
-    used == thresholds
-      and given.size == wheels
-      and are_samples(Optics.sample.calls, given + [second_look])
-  }
-
-  claim if succeeds { movement.decode_burst returned result }
+  // It returns those levels, unless a sample isn't answered.
+  claim if succeeds { are_samples(Optics.sample.calls, result[..wheels + 1]) }
   claim if fails refusal {
-    movement.decode_burst failed refusal or Optics.sample returned none
+    refusal.reason is :no_sample(_) and Optics.sample returned none
   }
 
   blank: Levels = [0; disk.sensors_per_wheel]
@@ -94,7 +110,7 @@ pub fn read(wheels: WheelCount, thresholds: Thresholds = Thresholds {}) -> Readi
   }
 
   Optics.power_off()
-  movement.decode_burst(looks[..wheels], looks[wheels], thresholds)
+  looks
 }
 
 // The wheel that each of a burst's looks is at.
