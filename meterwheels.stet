@@ -1,9 +1,11 @@
 // Reads a water meter's number wheels through their slotted disks, in one burst of power.
 //
-// Provide the Optics port and call `read`. The module simulator has a meter to try it on.
+// Provide the Optics port, and call `read` or an account's `visit`. The module simulator has a
+// meter to try them on.
 
 pub module
 
+import ./account
 import ./decoder
 import ./disk
 import ./movement
@@ -22,6 +24,8 @@ pub type Reason = decoder.Reason
 pub type Suspects = suspects.Suspects
 pub type Tally = tally.Tally
 pub type TallyError = tally.TallyError
+pub type Account = account.Account
+pub type Visit = account.Visit
 
 // The meter's lamps and sensors. Each operation returns once its change has settled.
 pub port Optics {

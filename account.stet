@@ -1,0 +1,61 @@
+// Follows one meter from visit to visit, so that it goes on being billed when reads are refused.
+
+pub module
+
+import ./decoder { Reading, Refusal }
+import ./disk { WheelCount }
+import ./gears { full_turn }
+import ./meterwheels { Optics, burst }
+import ./movement { decode_burst }
+import ./sensing { Exposure, Thresholds }
+import ./tally { Tally, TallyError }
+
+// With one bad sensor, two readings can be this much further apart than the water between them.
+const margin = 3
+
+pub type Account {
+  pub readonly tally: Tally,
+
+  // The sum of the allowances since the last accepted value. It stops at half a turn, since no
+  // more than that can count.
+  pub readonly allowed: Size = 0,
+}
+
+// A visit's reading, and the counts that it added to the total.
+pub data Visit { reading: Reading, added: Int }
+
+pub fn Account.new(wheels: WheelCount, billed_to: Int, total: Size = 0) -> Account
+    fails TallyError {
+  Account { tally: Tally(wheels, billed_to, total) }
+}
+
+// Reads the meter once, and records the reading. The allowance is the most counts that can have
+// passed since the visit before, whether or not that one failed.
+//
+// A visit that fails still changes the account, so save it after every one.
+pub fn Account.visit(edit self, allowance: Size, thresholds: Thresholds = Thresholds {}) -> Visit
+    fails Refusal | TallyError uses Optics {
+  wheels = @tally.wheels
+  @allowed = min(@allowed + allowance, half_turn(wheels))
+  looks = burst(wheels)
+  @settle(looks[..wheels], looks[wheels], thresholds)
+}
+
+// The rest of a visit, once its allowance is counted and the power is off.
+internal fn Account.settle(
+  edit self,
+  exposures: [Exposure],
+  second_look: Exposure,
+  thresholds: Thresholds,
+) -> Visit fails Refusal | TallyError {
+  require exposures.size == @tally.wheels
+
+  reading = decode_burst(exposures, second_look, thresholds)
+  added = @tally.record(reading.value, @limit())
+  @allowed = 0
+  Visit { reading, added }
+}
+
+internal fn Account.limit(self) -> Size { min(@allowed + margin, half_turn(@tally.wheels)) }
+
+fn half_turn(wheels: WheelCount) -> Size { full_turn(wheels) / 2 }

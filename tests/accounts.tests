@@ -1,0 +1,84 @@
+// An account that follows a simulated meter from visit to visit.
+
+import meterwheels { Account, Optics, Refusal, TallyError, Thresholds }
+import meterwheels/simulator { Meter }
+
+data Home { meter: Meter, account: Account }
+
+fn opened_at(value: Int) -> Home {
+  Home { meter: Meter(6, value * 100), account: Account(6, value) }
+}
+
+// Stands the meter on a whole count, visits it, and says how that went.
+fn Home.visit_at(edit self, value: Int, allowance: Size = 1000) -> Text {
+  @meter.water = value * 100
+  visit = with Optics = edit @meter { @account.visit(allowance) } catch error {
+    return match error {
+      Refusal(refusal) => "{refusal.reason} {refusal.suspects.list()}"
+      TallyError(:over_limit(counts)) => "over_limit({counts})"
+      TallyError(:off_register(_)) => panic("a reading is on the register")
+    }
+  }
+
+  expect visit.reading.value == value
+  "adds {visit.added} {visit.reading.suspects.list()}"
+}
+
+test "an account opens as a tally does" {
+  tally = Account(6, 3100, total: 70).tally
+  expect tally.wheels == 6 and tally.billed_to == 3100 and tally.total == 70
+  value = each(-1, 1000)
+  expect Account(3, value) fails :off_register(value)
+}
+
+test "allowances add up until a value is accepted" {
+  var home = opened_at(999_900)
+  expect home.visit_at(4, allowance: 100) == "over_limit(104)"
+  home.meter.flow = 10
+  expect home.visit_at(97, allowance: 100) == "moving []"
+  home.meter.flow = 0
+  expect home.visit_at(203, allowance: 100) == "adds 303 []"
+  expect home.visit_at(207, allowance: 0) == "over_limit(4)"
+  expect home.account.tally.total == 303
+}
+
+test "so does that of a visit whose samples weren't answered" {
+  var home = opened_at(0)
+  home.meter = Meter(5, 0)
+  expect home.visit_at(100, allowance: 100).starts_with("no_sample(5) ")
+  home.meter = Meter(6, 0)
+  expect home.visit_at(104, allowance: 0) == "over_limit(104)"
+  expect home.visit_at(103, allowance: 0) == "adds 103 []"
+}
+
+test "a value that's one count back is accepted, so the allowances start again" {
+  var home = opened_at(500)
+  expect home.visit_at(499) == "adds 0 []"
+  expect home.visit_at(504, allowance: 0) == "over_limit(4)"
+}
+
+test "the limit is never over half a turn" {
+  var home = opened_at(500_010)
+  expect home.visit_at(500_000, allowance: 2_000_000) == "over_limit(999990)"
+  expect home.visit_at(11, allowance: 0) == "over_limit(500001)"
+  expect home.visit_at(10, allowance: 0) == "adds 500000 []"
+}
+
+test "the largest allowances never overflow" {
+  var home = opened_at(10)
+  for _ in 0..200 {
+    expect home.visit_at(0, allowance: 1 << 56) == "over_limit(999990)"
+  }
+}
+
+test "a visit takes one burst" with Optics = Meter(6, 254_00) {
+  var account = Account(6, 0)
+  expect account.visit(1000).added == 254
+  expect Optics.sample.calls.size == 21
+  expect Optics.power_on.calls.size == 1 and Optics.power_off.calls.size == 1
+}
+
+test "a visit uses the caller's thresholds" with Optics = Meter(6, 0) {
+  var account = Account(6, 0)
+  expect account.visit(1000, Thresholds { open: 2100 }) fails Refusal { reason: :unreadable(0), .. }
+}
