@@ -47,6 +47,11 @@ fn combinations(views: [View], budget: Int) -> List<Combination> {
   found
 }
 
+// The values that contradict no sensor.
+pub fn values_that_fit(views: [View]) -> List<Int> {
+  Set.of(combinations(views, 0).map(each => each.value)).keys()
+}
+
 pub fn plain_fit(views: [View]) -> Fit {
   var best = combinations(views, 0), budget = 0
   while best.is_empty() {
