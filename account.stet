@@ -1,13 +1,19 @@
-// Follows one meter from visit to visit, so that it goes on being billed when reads are refused.
+// Follows one meter from visit to visit, so that it goes on being billed when its lamps fail.
+//
+// Knowing how much water can have passed often shows which sensor is bad, and later reads leave
+// that one out. It's never used to choose between readings.
 
 pub module
 
+import ./aside { Aside, leave_out }
 import ./decoder { Reading, Refusal }
-import ./disk { WheelCount }
+import ./disk { WheelCount, max_wheels }
+import ./fits { Run }
 import ./gears { full_turn }
 import ./meterwheels { Optics, burst }
 import ./movement { decode_burst }
 import ./sensing { Exposure, Thresholds }
+import ./suspects { Suspects }
 import ./tally { Tally, TallyError }
 
 // With one bad sensor, two readings can be this much further apart than the water between them.
@@ -19,6 +25,8 @@ pub type Account {
   // The sum of the allowances since the last accepted value. It stops at half a turn, since no
   // more than that can count.
   pub readonly allowed: Size = 0,
+
+  aside: Aside = Aside {},
 }
 
 // A visit's reading, and the counts that it added to the total.
@@ -28,6 +36,9 @@ pub fn Account.new(wheels: WheelCount, billed_to: Int, total: Size = 0) -> Accou
     fails TallyError {
   Account { tally: Tally(wheels, billed_to, total) }
 }
+
+// The sensors that visits leave out.
+pub fn Account.set_aside(self) -> Suspects { @aside.sensors() }
 
 // Reads the meter once, and records the reading. The allowance is the most counts that can have
 // passed since the visit before, whether or not that one failed.
@@ -50,11 +61,33 @@ internal fn Account.settle(
 ) -> Visit fails Refusal | TallyError {
   require exposures.size == @tally.wheels
 
-  reading = decode_burst(exposures, second_look, thresholds)
+  reading = decode_without(@set_aside(), exposures, second_look, thresholds) catch refusal {
+    if refusal.reason == :ambiguous { @aside = @aside.after(exposures, thresholds, @reach()) }
+    fail refusal
+  }
+
+  // This comes before recording, which moves the reach and can fail.
+  @aside = @aside.after(exposures, thresholds, @reach())
   added = @tally.record(reading.value, @limit())
   @allowed = 0
   Visit { reading, added }
 }
+
+internal fn decode_without(
+  left_out: Suspects,
+  exposures: [Exposure],
+  second_look: Exposure,
+  thresholds: Thresholds,
+) -> Reading fails Refusal {
+  require 1 <= exposures.size <= max_wheels
+
+  var kept = [second_look; max_wheels]
+  for wheel, exposure in exposures { kept[wheel] = leave_out(left_out, wheel, exposure) }
+  decode_burst(kept[..exposures.size], leave_out(left_out, 0, second_look), thresholds)
+}
+
+// The values that the tally would accept, which start one count back.
+internal fn Account.reach(self) -> Run { Run { first: @tally.billed_to - 1, size: @limit() + 2 } }
 
 internal fn Account.limit(self) -> Size { min(@allowed + margin, half_turn(@tally.wheels)) }
 

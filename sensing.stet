@@ -24,6 +24,8 @@ type Verdict = open | blocked | half_lit | faulty
 // One wheel's tracks by verdict. Each track is in one of the four sets.
 pub data View { open: Tracks = 0, blocked: Tracks = 0, half_lit: Tracks = 0, faulty: Tracks = 0 }
 
+pub fn View.is_open(self, sensor: Sensor) -> Bool { (@open >> sensor) & 1 == 1 }
+
 // Whether a sensor's levels can say anything about the disk: the stray light held still and left
 // room for the lamp, and the lamp took no light away.
 spec fn is_usable(dark_before: Int, lit: Int, dark_after: Int, thresholds: Thresholds) -> Bool {

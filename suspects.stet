@@ -14,6 +14,16 @@ internal fn Suspects.with_wheel(self, wheel: Wheel) -> Suspects {
   Suspects { bits: @bits | (u64(0x7f) << (wheel * sensors_per_wheel)) }
 }
 
+internal fn Suspects.with_sensor(self, wheel: Wheel, sensor: Sensor) -> Suspects {
+  Suspects { bits: @bits | bit_of(wheel, sensor) }
+}
+
+internal fn Suspects.union(self, other: Suspects) -> Suspects {
+  Suspects { bits: @bits | other.bits }
+}
+
+fn bit_of(wheel: Wheel, sensor: Sensor) -> u64 { u64(1) << (wheel * sensors_per_wheel + sensor) }
+
 pub fn Suspects.is_empty(self) -> Bool { @bits == 0 }
 
 pub fn Suspects.has(self, wheel: Wheel, sensor: Sensor) -> Bool {

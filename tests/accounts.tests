@@ -1,6 +1,6 @@
 // An account that follows a simulated meter from visit to visit.
 
-import meterwheels { Account, Optics, Refusal, TallyError, Thresholds }
+import meterwheels { Account, Optics, Refusal, TallyError, Thresholds, read }
 import meterwheels/simulator { Meter }
 
 data Home { meter: Meter, account: Account }
@@ -24,9 +24,21 @@ fn Home.visit_at(edit self, value: Int, allowance: Size = 1000) -> Text {
   "adds {visit.added} {visit.reading.suspects.list()}"
 }
 
+fn Home.set_aside(self) -> List<(Int, Int)> { @account.set_aside().list() }
+
+// Without wheel 3's sensor 2, its 3 looks as much like a 6 whose sensor 1 is wrong.
+fn with_a_dead_lamp() -> Home {
+  var home = opened_at(3100)
+  home.meter.faults[(3, 2)] = :dead_lamp
+  home
+}
+
+const three_or_six = "ambiguous [(3, 1), (3, 2)]"
+
 test "an account opens as a tally does" {
   tally = Account(6, 3100, total: 70).tally
   expect tally.wheels == 6 and tally.billed_to == 3100 and tally.total == 70
+  expect Account(6, 3100).set_aside().is_empty()
   value = each(-1, 1000)
   expect Account(3, value) fails :off_register(value)
 }
@@ -39,7 +51,7 @@ test "allowances add up until a value is accepted" {
   home.meter.flow = 0
   expect home.visit_at(203, allowance: 100) == "adds 303 []"
   expect home.visit_at(207, allowance: 0) == "over_limit(4)"
-  expect home.account.tally.total == 303
+  expect home.account.tally.total == 303 and home.set_aside() == []
 }
 
 test "so does that of a visit whose samples weren't answered" {
@@ -81,4 +93,50 @@ test "a visit takes one burst" with Optics = Meter(6, 254_00) {
 test "a visit uses the caller's thresholds" with Optics = Meter(6, 0) {
   var account = Account(6, 0)
   expect account.visit(1000, Thresholds { open: 2100 }) fails Refusal { reason: :unreadable(0), .. }
+}
+
+test "a refused read bills nothing, but sets aside the sensor that it shows to be bad" {
+  var home = with_a_dead_lamp()
+  expect home.visit_at(3254) == three_or_six
+  expect home.account.tally.total == 0 and home.set_aside() == [(3, 2)]
+  expect home.visit_at(3400, allowance: 0) == "adds 300 [(3, 2)]"
+  with Optics = edit home.meter { expect read(6) fails Refusal { reason: :ambiguous, .. } }
+}
+
+test "nothing is set aside near a carry" {
+  var home = with_a_dead_lamp()
+  expect home.visit_at(each(3258, 3259, 3260)) == three_or_six and home.set_aside() == []
+  expect home.visit_at(each(3261, 3264, 3267)) == three_or_six and home.set_aside() == [(3, 2)]
+}
+
+test "nor if two sensors would each explain a value within reach" {
+  (allowance, set_aside) = each((4000, 0), (3151, 0), (3150, 1))
+  var home = with_a_dead_lamp()
+  expect home.visit_at(3254, allowance) == three_or_six and home.set_aside().size == set_aside
+}
+
+test "nor if a value that's out of reach fits" {
+  var home = opened_at(3100)
+  home.meter.faults[(3, 1)] = :dead_lamp
+  home.meter.faults[(3, 2)] = :dead_lamp
+  expect home.visit_at(3254) == "over_limit(3154)" and home.set_aside() == []
+}
+
+test "nor if the read is refused for another reason" {
+  var home = with_a_dead_lamp()
+  home.meter.flow = 20
+  expect home.visit_at(3257) == "moving []" and home.set_aside() == []
+}
+
+test "lamps that die one after the other are both set aside" {
+  var home = opened_at(1100)
+  home.meter.faults[(3, 1)] = :dead_lamp
+  expect home.visit_at(1254) == "adds 154 [(3, 1)]" and home.set_aside() == [(3, 1)]
+  home.meter.faults[(3, 2)] = :dead_lamp
+  expect home.visit_at(2254) == "adds 1000 [(3, 1), (3, 2)]"
+  expect home.set_aside() == [(3, 1), (3, 2)]
+  expect home.visit_at(3254) == three_or_six
+  alone = with Optics = edit home.meter { read(6) }
+  expect alone.value == 6254 and alone.suspects.is_empty()
+  expect home.visit_at(4254) == "adds 2000 [(3, 1), (3, 2)]" and home.account.tally.total == 3154
 }
