@@ -40,6 +40,9 @@ pub fn Account.new(wheels: WheelCount, billed_to: Int, total: Size = 0) -> Accou
 // The sensors that visits leave out.
 pub fn Account.set_aside(self) -> Suspects { @aside.sensors() }
 
+// Has visits count every sensor again, as after a repair.
+pub fn Account.take_all_back(edit self) { @aside = Aside {} }
+
 // Reads the meter once, and records the reading. The allowance is the most counts that can have
 // passed since the visit before, whether or not that one failed.
 //

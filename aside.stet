@@ -16,13 +16,38 @@ pub fn Aside.after(self, exposures: [Exposure], thresholds: Thresholds, reach: R
   require 1 <= exposures.size <= max_wheels
 
   register = Run { first: 0, size: full_turn(exposures.size) }
-  if fits_without(@sensors(), exposures, thresholds, register) != :nothing { return self }
+  if fits_without(@sensors(), exposures, thresholds, register) != :nothing {
+    return @without_mended(exposures, thresholds, reach)
+  }
+
   (wheel, sensor) = culprit(@sensors(), exposures, thresholds, reach) else return self
   if exposures[wheel].view(thresholds).is_open(sensor) {
     Aside { ..self, missed_disk: @missed_disk.with_sensor(wheel, sensor) }
   } else {
     Aside { ..self, missed_slot: @missed_slot.with_sensor(wheel, sensor) }
   }
+}
+
+// Takes back each sensor that sees what it missed, and lets a value within reach fit when it's
+// counted again. Each is judged with all the others still left out, so their order doesn't matter.
+fn Aside.without_mended(self, exposures: [Exposure], thresholds: Thresholds, reach: Run) -> Aside {
+  require 1 <= exposures.size <= max_wheels
+
+  var kept = self
+  for wheel, exposure in exposures {
+    view = exposure.view(thresholds)
+    for sensor in 0..sensors_per_wheel {
+      sees_it = (@missed_slot.has(wheel, sensor) and view.is_open(sensor))
+        or (@missed_disk.has(wheel, sensor) and view.is_blocked(sensor))
+      others = @sensors().without_sensor(wheel, sensor)
+      if sees_it and fits_without(others, exposures, thresholds, reach) != :nothing {
+        kept.missed_slot = kept.missed_slot.without_sensor(wheel, sensor)
+        kept.missed_disk = kept.missed_disk.without_sensor(wheel, sensor)
+      }
+    }
+  }
+
+  kept
 }
 
 // The only sensor that would let a value within reach fit if it were left out too. Near a carry

@@ -25,6 +25,7 @@ type Verdict = open | blocked | half_lit | faulty
 pub data View { open: Tracks = 0, blocked: Tracks = 0, half_lit: Tracks = 0, faulty: Tracks = 0 }
 
 pub fn View.is_open(self, sensor: Sensor) -> Bool { (@open >> sensor) & 1 == 1 }
+pub fn View.is_blocked(self, sensor: Sensor) -> Bool { (@blocked >> sensor) & 1 == 1 }
 
 // Whether a sensor's levels can say anything about the disk: the stray light held still and left
 // room for the lamp, and the lamp took no light away.

@@ -18,6 +18,10 @@ internal fn Suspects.with_sensor(self, wheel: Wheel, sensor: Sensor) -> Suspects
   Suspects { bits: @bits | bit_of(wheel, sensor) }
 }
 
+internal fn Suspects.without_sensor(self, wheel: Wheel, sensor: Sensor) -> Suspects {
+  Suspects { bits: @bits & ~bit_of(wheel, sensor) }
+}
+
 internal fn Suspects.union(self, other: Suspects) -> Suspects {
   Suspects { bits: @bits | other.bits }
 }

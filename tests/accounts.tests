@@ -1,7 +1,7 @@
 // An account that follows a simulated meter from visit to visit.
 
 import meterwheels { Account, Optics, Refusal, TallyError, Thresholds, read }
-import meterwheels/simulator { Meter }
+import meterwheels/simulator { Fault, Meter }
 
 data Home { meter: Meter, account: Account }
 
@@ -139,4 +139,45 @@ test "lamps that die one after the other are both set aside" {
   alone = with Optics = edit home.meter { read(6) }
   expect alone.value == 6254 and alone.suspects.is_empty()
   expect home.visit_at(4254) == "adds 2000 [(3, 1), (3, 2)]" and home.account.tally.total == 3154
+}
+
+fn after_a_repair() -> Home {
+  var home = with_a_dead_lamp()
+  expect home.visit_at(3254) == three_or_six
+  home.meter.faults.clear()
+  home
+}
+
+test "a sensor is taken back once it sees the slot that it missed" {
+  var home = after_a_repair()
+  expect home.visit_at(4504) == "adds 1404 [(3, 2)]" and home.set_aside() == [(3, 2)]
+  expect home.visit_at(5504) == "adds 1000 [(3, 2)]" and home.set_aside() == []
+  expect home.visit_at(5600) == "adds 96 []"
+}
+
+test "or the solid disk" {
+  var home = opened_at(4100)
+  home.meter.faults[(3, 3)] = :light_leak
+  expect home.visit_at(4254) == "adds 154 [(3, 3)]" and home.set_aside() == [(3, 3)]
+  home.meter.faults.clear()
+  expect home.visit_at(5254) == "adds 1000 [(3, 3)]" and home.set_aside() == []
+}
+
+test "but not if it's half lit, or sees a slot that isn't there" {
+  (fault, value) = each((Fault.weak_lamp, 5504), (Fault.light_leak, 4504))
+  var home = after_a_repair()
+  home.meter.faults[(3, 2)] = fault
+  expect home.visit_at(value, allowance: 2000) == "adds {value - 3100} [(3, 2)]"
+  expect home.set_aside() == [(3, 2)]
+}
+
+test "nor if the value that fits is out of reach" {
+  var home = after_a_repair()
+  expect home.visit_at(5504) == "over_limit(2404)" and home.set_aside() == [(3, 2)]
+}
+
+test "taking them all back by hand changes nothing else" {
+  var home = after_a_repair()
+  home.account.take_all_back()
+  expect home.set_aside() == [] and home.visit_at(4504) == "adds 1404 []"
 }
