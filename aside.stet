@@ -1,6 +1,6 @@
 // The sensors that an account has set aside, and how a look at the wheels changes them.
 
-import ./disk { Sensor, Wheel, max_wheels, sensors_per_wheel }
+import ./disk { Sensor, Wheel, WheelCount, max_wheels, sensors_per_wheel }
 import ./fits { Fits, Run, fits_in }
 import ./gears { full_turn }
 import ./sensing { Exposure, Thresholds, View }
@@ -10,6 +10,12 @@ import ./suspects { Suspects, from_bits }
 pub data Aside { missed_slot: Suspects = from_bits(0), missed_disk: Suspects = from_bits(0) }
 
 pub fn Aside.sensors(self) -> Suspects { @missed_slot.union(@missed_disk) }
+
+// Whether a meter has all of these sensors, and each missed just one thing.
+pub fn Aside.is_possible(self, wheels: WheelCount) -> Bool {
+  @sensors().bits >> (wheels * sensors_per_wheel) == 0
+    and @missed_slot.bits & @missed_disk.bits == 0
+}
 
 // What's set aside after a look at each wheel, given the values that are within reach.
 pub fn Aside.after(self, exposures: [Exposure], thresholds: Thresholds, reach: Run) -> Aside {

@@ -26,6 +26,8 @@ pub type Tally = tally.Tally
 pub type TallyError = tally.TallyError
 pub type Account = account.Account
 pub type Visit = account.Visit
+pub type SavedAccount = account.SavedAccount
+pub type OutOfRange = account.OutOfRange
 
 // The meter's lamps and sensors. Each operation returns once its change has settled.
 pub port Optics {

@@ -2,7 +2,7 @@
 
 import ./disk { Sensor, Wheel, max_wheels, sensors_per_wheel }
 
-pub type Suspects { bits: u64 }
+pub type Suspects { internal readonly bits: u64 }
 
 pub Suspects is Equal
 

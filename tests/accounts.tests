@@ -1,6 +1,8 @@
 // An account that follows a simulated meter from visit to visit.
 
-import meterwheels { Account, Optics, Refusal, TallyError, Thresholds, read }
+import meterwheels {
+  Account, Optics, OutOfRange, Refusal, SavedAccount, TallyError, Thresholds, read,
+}
 import meterwheels/simulator { Fault, Meter }
 
 data Home { meter: Meter, account: Account }
@@ -99,6 +101,7 @@ test "a refused read bills nothing, but sets aside the sensor that it shows to b
   var home = with_a_dead_lamp()
   expect home.visit_at(3254) == three_or_six
   expect home.account.tally.total == 0 and home.set_aside() == [(3, 2)]
+  home.account = Account.from_saved(home.account.saved())
   expect home.visit_at(3400, allowance: 0) == "adds 300 [(3, 2)]"
   with Optics = edit home.meter { expect read(6) fails Refusal { reason: :ambiguous, .. } }
 }
@@ -180,4 +183,65 @@ test "taking them all back by hand changes nothing else" {
   var home = after_a_repair()
   home.account.take_all_back()
   expect home.set_aside() == [] and home.visit_at(4504) == "adds 1404 []"
+}
+
+const fresh = SavedAccount {
+  wheels: 6,
+  billed_to: 0,
+  total: 0,
+  allowed: 0,
+  missed_slot: 0,
+  missed_disk: 0,
+}
+
+// Firmware keeps these numbers, so their meaning mustn't change.
+test "an account is saved as plain numbers" {
+  expect Account(6, 0).saved() == fresh
+  expect after_a_repair().account.saved()
+    == SavedAccount { ..fresh, billed_to: 3100, allowed: 1000, missed_slot: 1 << 23 }
+}
+
+test "the largest numbers open again" {
+  saved = SavedAccount {
+    wheels: 9,
+    billed_to: 999_999_999,
+    total: 1 << 56,
+    allowed: 500_000_000,
+    missed_slot: 1 << 62,
+    missed_disk: (1 << 62) - 1,
+  }
+
+  expect Account.from_saved(saved).saved() == saved
+}
+
+test "numbers out of range are refused" {
+  expect Account.from_saved(SavedAccount { ..fresh, wheels: each(0, 10) }) fails :wheels
+  for billed_to in [-1, 1_000_000] {
+    expect Account.from_saved(SavedAccount { ..fresh, billed_to }) fails :billed_to
+  }
+
+  for total in [-1, (1 << 56) + 1] {
+    expect Account.from_saved(SavedAccount { ..fresh, total }) fails :total
+  }
+
+  for allowed in [-1, 500_001] {
+    expect Account.from_saved(SavedAccount { ..fresh, allowed }) fails :allowed
+  }
+}
+
+test "so is a sensor that the meter doesn't have, or that missed both things" {
+  (missed_slot, missed_disk) = each((u64(1) << 42, u64(0)), (0, 1 << 42), (1 << 63, 0), (4, 4))
+  expect Account.from_saved(SavedAccount { ..fresh, missed_slot, missed_disk }) fails :sensors
+}
+
+expect "{OutOfRange.total}" == "a saved account can't have that value for total"
+
+test "a sensor that's set aside is left out of the second look too" {
+  var home = opened_at(0)
+  home.account = Account.from_saved(SavedAccount { ..fresh, missed_slot: 1 })
+  home.meter.faults[(0, 0)] = :dead_lamp
+
+  // The wheel reaches 7, which without that lamp would look as much like a 1.
+  home.meter.flow = 5
+  expect home.visit_at(6) == "adds 6 [(0, 0)]"
 }
