@@ -6,3 +6,16 @@ test "it gives the meter's value" with Optics = Meter(6, 123_456_00) {
 }
 
 test "it gives none for a refusal" with Optics = Meter(5, 0) { expect read_value() is none }
+
+test "a saved account keeps what a refused visit learned" with Optics = Meter(6, 3254_00) {
+  Optics.faults[(3, 2)] = :dead_lamp
+  var saved = Account(6, 3100).saved()
+  expect visit(edit saved, 1000) is none
+  expect visit(edit saved, 0) == 154 and saved.total == 154
+}
+
+test "numbers out of range make no visit" with Optics = Meter(6, 0) {
+  var saved = SavedAccount { ..Account(6, 0).saved(), wheels: 0 }
+  expect visit(edit saved, 1000) fails :wheels
+  expect Optics.power_on never called
+}

@@ -1,6 +1,6 @@
 #!/bin/sh
-# `read` has to build into firmware that has no C library. These builds fail if it comes to need the
-# heap, a cleanup or anything else that firmware lacks.
+# `read` and accounts have to build into firmware that has no C library. These builds fail if they
+# come to need the heap, a cleanup or anything else that firmware lacks.
 set -eu
 
 # An optimized build can drop an allocation that this caller happens not to need, and --dev can't.
