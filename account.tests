@@ -1,0 +1,116 @@
+// Compares an account with a slow, plain one that lists every value that fits, and that leaves a
+// sensor out by saturating it in the simulator.
+
+import random
+import ./disk { Sensor, Wheel }
+import ./meterwheels { read }
+import ./plain { values_that_fit }
+import ./sensing { View }
+import ./simulator { Fault, Meter }
+
+type Missed = slot | solid_disk
+type Outcome = billed(Visit) | refused(Refusal) | rejected(TallyError)
+
+data PlainAccount {
+  tally: Tally,
+  allowances: List<Int> = [],
+  aside: Map<(Wheel, Sensor), Missed> = Map(),
+}
+
+fn saturating(take meter: Meter, sensors: [(Wheel, Sensor)]) -> Meter {
+  for sensor in sensors { meter.faults[sensor] = :saturated }
+  meter
+}
+
+fn first_look(take meter: Meter) -> List<View> {
+  wheels = meter.wheels
+  looks = with Optics = take meter { burst(wheels) } catch _ { panic("every wheel answers") }
+  looks[..wheels].map(look => look.view(Thresholds {}))
+}
+
+fn accepts(take tally: Tally, value: Int, limit: Size) -> Bool {
+  _ = tally.record(value, limit) catch _ { return false }
+  true
+}
+
+fn PlainAccount.fitting(self, meter: Meter, left_out: [(Wheel, Sensor)], limit: Size) -> List<Int> {
+  values = values_that_fit(first_look(saturating(meter, left_out)))
+  values.filter(value => accepts(@tally, value, limit))
+}
+
+fn PlainAccount.learn(edit self, meter: Meter, limit: Size) {
+  left_out = @aside.keys()
+  views = first_look(meter)
+  fits_nothing = values_that_fit(first_look(saturating(meter, left_out))).is_empty()
+  var explanations = List<((Wheel, Sensor), Missed, List<Int>)>()
+  for wheel, view in views {
+    for index in 0..7 {
+      sensor: (Wheel, Sensor) = (wheel, index)
+      (sees_slot, sees_disk) = ((view.open >> index) % 2 == 1, (view.blocked >> index) % 2 == 1)
+      if @aside.get(sensor) is some(missed) {
+        if not (if missed == :slot { sees_slot } else { sees_disk }) { continue }
+        others = left_out.filter(other => other != sensor)
+        if not @fitting(meter, others, limit).is_empty() { _ = @aside.swap_remove(sensor) }
+      } else if fits_nothing {
+        values = @fitting(meter, left_out + [sensor], limit)
+        missed: Missed = if sees_disk { :slot } else { :solid_disk }
+        if not values.is_empty() { explanations.push((sensor, missed, values)) }
+      }
+    }
+  }
+
+  if explanations is [(sensor, missed, values)] and values.all(value => value % 10 is 1..=7) {
+    @aside[sensor] = missed
+  }
+}
+
+fn PlainAccount.visit(edit self, meter: Meter, allowance: Size) -> Outcome {
+  @allowances.push(allowance)
+  limit = min(3 + @allowances.sum(), 10.pow(meter.wheels) / 2)
+  reading = with Optics = saturating(meter, @aside.keys()) { read(meter.wheels) } catch refusal {
+    if refusal.reason == :ambiguous { @learn(meter, limit) }
+    return :refused(refusal)
+  }
+
+  @learn(meter, limit)
+  added = @tally.record(reading.value, limit) catch error { return :rejected(error) }
+  @allowances.clear()
+  :billed(Visit { reading, added })
+}
+
+fn outcome_of(edit account: Account, take meter: Meter, allowance: Size) -> Outcome {
+  with Optics = take meter { :billed(account.visit(allowance)) } catch error {
+    match error {
+      Refusal(refusal) => :refused(refusal)
+      TallyError(rejection) => :rejected(rejection)
+    }
+  }
+}
+
+test "it agrees with the plain version as faults come and go, and is saved each time" (seed: u32) {
+  var rng = random.new(seed)
+  wheels = rng.between(1, 4)
+  turn = 10.pow(wheels)
+  start = rng.below(turn)
+  var meter = Meter(wheels, start * 100, seed), account = Account(wheels, start)
+  var plain = PlainAccount { tally: Tally(wheels, start) }
+  for edit play in meter.play { play = rng.between(-20, 20) }
+  for _ in 0..30 {
+    if rng.chance(0.15) { meter.faults.clear() }
+    if rng.chance(0.25) {
+      meter.faults[(rng.below(wheels), rng.below(7))] = Fault.all[rng.below(Fault.all.size)]
+    }
+
+    passed = if rng.chance(0.2) { rng.between(-200, 200) } else { rng.below(turn * 20) }
+    meter.water += passed
+    meter.flow = if rng.chance(0.2) { rng.below(20) } else { 0 }
+    allowance = if rng.chance(0.2) { rng.below(turn) } else { passed.abs() / 100 }
+
+    expect outcome_of(edit account, meter, allowance) == plain.visit(meter, allowance)
+    expect account.tally.billed_to == plain.tally.billed_to
+    expect account.tally.total == plain.tally.total
+    expect account.set_aside().list()
+      == plain.aside.keys().map(((w, s)) => (Int(w), Int(s))).sorted()
+    account = Account.from_saved(account.saved())
+  }
+}
