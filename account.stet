@@ -5,7 +5,7 @@
 
 pub module
 
-import ./aside { Aside, leave_out }
+import ./aside { Aside, Evidence, leave_out }
 import ./decoder { Reading, Refusal }
 import ./disk { WheelCount, max_wheels }
 import ./fits { Run }
@@ -106,13 +106,14 @@ internal fn Account.settle(
 ) -> Visit fails Refusal | TallyError {
   require exposures.size == @tally.wheels
 
+  evidence = Evidence { exposures, thresholds, reach: @reach() }
   reading = decode_without(@set_aside(), exposures, second_look, thresholds) catch refusal {
-    if refusal.reason == :ambiguous { @aside = @aside.after(exposures, thresholds, @reach()) }
+    if refusal.reason == :ambiguous { @aside = @aside.after(evidence) }
     fail refusal
   }
 
-  // This comes before recording, which moves the reach and can fail.
-  @aside = @aside.after(exposures, thresholds, @reach())
+  // This comes first, since what's learned has to stay if the tally fails.
+  @aside = @aside.after(evidence)
   added = @tally.record(reading.value, @limit())
   @allowed = 0
   Visit { reading, added }

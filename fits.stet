@@ -25,10 +25,14 @@ pub data Run { first: Int, size: Steps }
 pub type Fits = nothing | clear_of_a_carry | near_a_carry
 
 pub spec fn has_fit(views: [View], run: Run) -> Bool {
+  opaque
+
   any count in run.first..run.first + run.size { misfit(views, count) == 0 }
 }
 
 pub spec fn has_fit_near_a_carry(views: [View], run: Run) -> Bool {
+  opaque
+
   any count in run.first..run.first + run.size {
     misfit(views, count) == 0 and count.floor_mod(10) is not 1..=7
   }

@@ -15,14 +15,30 @@ internal fn Suspects.with_wheel(self, wheel: Wheel) -> Suspects {
 }
 
 internal fn Suspects.with_sensor(self, wheel: Wheel, sensor: Sensor) -> Suspects {
+  claim every w: Wheel {
+    every s: Sensor {
+      result.has(w, s) == (@has(w, s) or (w == wheel and s == sensor))
+    }
+  }
+
   Suspects { bits: @bits | bit_of(wheel, sensor) }
 }
 
 internal fn Suspects.without_sensor(self, wheel: Wheel, sensor: Sensor) -> Suspects {
+  claim every w: Wheel {
+    every s: Sensor {
+      result.has(w, s) == (@has(w, s) and not (w == wheel and s == sensor))
+    }
+  }
+
   Suspects { bits: @bits & ~bit_of(wheel, sensor) }
 }
 
 internal fn Suspects.union(self, other: Suspects) -> Suspects {
+  claim every w: Wheel {
+    every s: Sensor { result.has(w, s) == (@has(w, s) or other.has(w, s)) }
+  }
+
   Suspects { bits: @bits | other.bits }
 }
 
