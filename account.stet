@@ -5,12 +5,12 @@
 
 pub module
 
-import ./aside { Aside, Evidence, leave_out }
+import ./aside { Aside, Evidence, exposures_without, leave_out }
 import ./decoder { Reading, Refusal }
 import ./disk { WheelCount, max_wheels }
 import ./fits { Run }
 import ./gears { full_turn }
-import ./meterwheels { Optics, burst }
+import ./meterwheels { Optics, are_samples, burst }
 import ./movement { decode_burst }
 import ./sensing { Exposure, Thresholds }
 import ./suspects { Suspects, from_bits }
@@ -26,8 +26,11 @@ pub type Account {
   // more than that can count.
   pub readonly allowed: Size = 0,
 
-  aside: Aside = Aside {},
+  internal readonly aside: Aside = Aside {},
 }
+  claim @tally.total >= 0
+    and @allowed <= half_turn(@tally.wheels)
+    and @aside.is_possible(@tally.wheels)
 
 // A visit's reading, and the counts that it added to the total.
 pub data Visit { reading: Reading, added: Int }
@@ -51,6 +54,13 @@ pub OutOfRange is Shown {
 
 pub fn Account.new(wheels: WheelCount, billed_to: Int, total: Size = 0) -> Account
     fails TallyError {
+  claim succeeds == (0 <= billed_to < full_turn(wheels))
+  claim if succeeds {
+    identical(result.tally, Tally(wheels, billed_to, total))
+      and result.allowed == 0
+      and result.set_aside().is_empty()
+  }
+
   Account { tally: Tally(wheels, billed_to, total) }
 }
 
@@ -66,6 +76,9 @@ pub fn Account.saved(self) -> SavedAccount {
 }
 
 pub fn Account.from_saved(saved: SavedAccount) -> Account fails OutOfRange {
+  claim if succeeds { result.saved() == saved }
+  claim never panics
+
   wheels = WheelCount.of(saved.wheels) else fail :wheels
   total = Size.of(saved.total) else fail :total
   tally = Tally(wheels, saved.billed_to, total) catch _ { fail :billed_to }
@@ -83,7 +96,11 @@ pub fn Account.from_saved(saved: SavedAccount) -> Account fails OutOfRange {
 pub fn Account.set_aside(self) -> Suspects { @aside.sensors() }
 
 // Has visits count every sensor again, as after a repair.
-pub fn Account.take_all_back(edit self) { @aside = Aside {} }
+pub fn Account.take_all_back(edit self) {
+  claim @set_aside().is_empty() and identical(@tally, old @tally) and @allowed == old @allowed
+
+  @aside = Aside {}
+}
 
 // Reads the meter once, and records the reading. The allowance is the most counts that can have
 // passed since the visit before, whether or not that one failed.
@@ -91,6 +108,31 @@ pub fn Account.take_all_back(edit self) { @aside = Aside {} }
 // A visit that fails still changes the account, so save it after every one.
 pub fn Account.visit(edit self, allowance: Size, thresholds: Thresholds = Thresholds {}) -> Visit
     fails Refusal | TallyError uses Optics {
+  spec sum = min(old @allowed + allowance, full_turn(old @tally.wheels) / 2)
+
+  // One burst is all that it does with the hardware.
+  claim burst.calls.size == 1 and burst(old @tally.wheels) called
+  claim never uses Optics except [burst]
+
+  // If every sample is answered, it does what `settle` does with those levels and thresholds.
+  claim before Account.settle(account, given, second_look, used) {
+    identical(account, Account { ..old self, allowed: sum })
+      and used == thresholds
+      and are_samples(Optics.sample.calls, given + [second_look])
+  }
+
+  claim if succeeds { Account.settle returned result }
+  claim if fails error { Account.settle failed error or Optics.sample returned none }
+  claim if Account.settle never called {
+    fails and Optics.sample returned none and identical(@aside, old @aside)
+  }
+
+  // A visit that fails bills nothing, and its allowance is kept for the next.
+  claim if fails { identical(@tally, old @tally) and @allowed == sum }
+  claim if succeeds {
+    @tally.total == old @tally.total + result.added and @allowed == 0
+  }
+
   wheels = @tally.wheels
   @allowed = min(@allowed + allowance, half_turn(wheels))
   looks = burst(wheels)
@@ -105,6 +147,38 @@ internal fn Account.settle(
   thresholds: Thresholds,
 ) -> Visit fails Refusal | TallyError {
   require exposures.size == @tally.wheels
+
+  spec before = old self
+  spec turn = full_turn(before.tally.wheels)
+  spec left_out = before.set_aside()
+  spec learned = before.aside.after(Evidence { exposures, thresholds, reach: before.reach() })
+
+  claim if decode_without(left_out, exposures, second_look, thresholds) fails refusal {
+    fails Refusal(given)
+      and given == refusal
+      and @aside == if refusal.reason == :ambiguous { learned } else { before.aside }
+  }
+
+  claim if decode_without(left_out, exposures, second_look, thresholds) returns reading {
+    passed = before.counts_to(reading.value)
+    @aside == learned
+      and if before.is_within_reach(reading.value) {
+        succeeds and result == Visit { reading, added: if passed == turn - 1 { 0 } else { passed } }
+      } else {
+        fails TallyError(:over_limit(counts)) and counts == passed
+      }
+  }
+
+  claim if fails {
+    identical(@tally, before.tally) and @allowed == before.allowed
+  }
+
+  claim if succeeds {
+    @tally.wheels == before.tally.wheels
+      and @tally.total == before.tally.total + result.added
+      and @tally.billed_to == (before.tally.billed_to + result.added) % turn
+      and @allowed == 0
+  }
 
   evidence = Evidence { exposures, thresholds, reach: @reach() }
   reading = decode_without(@set_aside(), exposures, second_look, thresholds) catch refusal {
@@ -127,9 +201,31 @@ internal fn decode_without(
 ) -> Reading fails Refusal {
   require 1 <= exposures.size <= max_wheels
 
+  spec first = exposures_without(left_out, exposures)
+  spec second = leave_out(left_out, 0, second_look)
+  claim if succeeds { 0 <= result.value < full_turn(exposures.size) }
+  claim if succeeds { decode_burst(first, second, thresholds) returns result }
+  claim if fails refusal { decode_burst(first, second, thresholds) fails refusal }
+
   var kept = [second_look; max_wheels]
-  for wheel, exposure in exposures { kept[wheel] = leave_out(left_out, wheel, exposure) }
+  for wheel, exposure in exposures {
+    invariant every lower in 0..wheel { kept[lower] == first[lower] }
+
+    kept[wheel] = leave_out(left_out, wheel, exposure)
+  }
+
+  prove kept[..exposures.size] == first
   decode_burst(kept[..exposures.size], leave_out(left_out, 0, second_look), thresholds)
+}
+
+// How far round the register a value is from the last one that was billed.
+pub spec fn Account.counts_to(self, value: Int) -> Int {
+  value - @tally.billed_to + if value < @tally.billed_to { full_turn(@tally.wheels) } else { 0 }
+}
+
+pub spec fn Account.is_within_reach(self, value: Int) -> Bool {
+  turn = full_turn(@tally.wheels)
+  @counts_to(value) <= min(@allowed + 3, turn / 2) or @counts_to(value) == turn - 1
 }
 
 // The values that the tally would accept, which start one count back.

@@ -125,7 +125,7 @@ spec fn wheel_at(look: Int, wheels: Int) -> Int {
 }
 
 // Whether each exposure holds its look's three samples, in the order that they were taken.
-spec fn are_samples(calls: [CallOf<Optics.sample>], exposures: [Exposure]) -> Bool {
+internal spec fn are_samples(calls: [CallOf<Optics.sample>], exposures: [Exposure]) -> Bool {
   calls.size == 3 * exposures.size and every look, exposure in exposures {
     calls[3 * look].result == some(some(exposure.dark_before))
       and calls[3 * look + 1].result == some(some(exposure.lit))
