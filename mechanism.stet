@@ -1,8 +1,9 @@
 // What the proofs of the rules assume of a real meter, and none of it is compiled. Angles are in
 // hundredths of a digit and never wrap around, so the lowest wheel's is the water that has passed.
 
-import ./disk { Sensor, Tracks, has_track, sectors_per_turn, sensors_per_wheel, slots }
+import ./disk { Sensor, Tracks, has_track, max_wheels, sectors_per_turn, sensors_per_wheel, slots }
 import ./sensing { Exposure, Thresholds }
+import ./suspects { Suspects }
 
 // How far a wheel has turned the next through a perfect gear: a digit for each trip from 9 to 0.
 pub spec fn turned(angle: Int) -> Int {
@@ -85,6 +86,20 @@ pub spec fn are_healthy_but(
     every sensor in 0..sensors_per_wheel {
       (wheel == bad_wheel and sensor == bad_sensor)
         or is_healthy(exposures[wheel], sensor, angles[wheel], thresholds)
+    }
+  }
+}
+
+// The same for any number of bad sensors.
+pub spec fn are_healthy_besides(
+  bad: Suspects,
+  exposures: [Exposure],
+  angles: [Int],
+  thresholds: Thresholds,
+) -> Bool {
+  angles.size == exposures.size <= max_wheels and every wheel in 0..exposures.size {
+    every sensor: Sensor {
+      bad.has(wheel, sensor) or is_healthy(exposures[wheel], sensor, angles[wheel], thresholds)
     }
   }
 }

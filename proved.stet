@@ -1,17 +1,22 @@
 // The rules that a user relies on, stated of the calls that they can import. `read`'s own claims
 // say that it gives `decode_burst`'s answer for its samples, and that is `decode`'s or a refusal.
+// A visit's say that it does what `settle` does with them.
 
-part proofs/readings, proofs/flowing
+part proofs/readings, proofs/flowing, proofs/visits
 
+import ./account { Account, Visit, decode_without }
+import ./aside { Evidence, exposures_without, leave_out }
 import ./creep { Angles, could_be_misread, is_misread, most_passed, next_sector_is_creep, shows }
 import ./disk { Sector, Sensor, Tracks, Wheel, has_track, max_wheels, sectors_per_turn, slots }
+import ./fits { has_fit, has_fit_near_a_carry }
 import ./gears { carried, full_turn }
 import ./mechanism {
-  all_are_healthy, angle_of, angles_seen, are_geared, are_healthy_but, first_sector, is_healthy,
-  is_steady, is_unclear, last_sector, slots_of, turned,
+  all_are_healthy, angle_of, angles_seen, are_geared, are_healthy_besides, are_healthy_but,
+  first_sector, is_healthy, is_steady, is_unclear, last_sector, slots_of, turned,
 }
 import ./meterwheels {
-  Exposure, Optics, Reading, Refusal, Tally, Thresholds, WheelCount, decode, read,
+  Exposure, Optics, Reading, Refusal, Suspects, Tally, TallyError, Thresholds, WheelCount, decode,
+  read,
 }
 import ./misfit {
   are_distant, contradictions, fits_best, follows, is_ambiguous, is_the_reading, last_digits,
@@ -243,4 +248,152 @@ pub fn bill_never_outruns_the_water(
   proof one_bad_sensor_costs_one_count(exposures, thresholds, angles, wheel, sensor)
   reading = decode(exposures, thresholds) catch _ { return }
   _ = tally.record(reading.value, limit) catch _ { return }
+}
+
+// Rule 8. If the meter stands still within reach, and only this sensor is bad besides those that
+// are set aside, a visit sets no other aside. Nor this one, if it's healthy after all.
+pub fn no_healthy_sensor_is_set_aside(
+  edit account: Account,
+  exposures: [Exposure],
+  second_look: Exposure,
+  thresholds: Thresholds,
+  angles: [Int],
+  wheel: Wheel,
+  sensor: Sensor,
+) {
+  spec turn = full_turn(old account.tally.wheels)
+  spec before = (old account).set_aside()
+  proved require exposures.size == account.tally.wheels, are_geared(angles)
+  proved require are_healthy_besides(
+    before.with_sensor(wheel, sensor),
+    exposures,
+    angles,
+    thresholds,
+  )
+  proved require account.is_within_reach(angles[0].floor_div(100).floor_mod(turn))
+  proved require account.is_within_reach(angles[0].ceil_div(100).floor_mod(turn))
+
+  claim every w in 0..exposures.size {
+    every s: Sensor {
+      if account.set_aside().has(w, s) and not before.has(w, s) {
+        not is_healthy(exposures[w], s, angles[w], thresholds)
+      }
+    }
+  }
+
+  proof only_bad_sensor_is_learned(account, exposures, thresholds, angles, wheel, sensor)
+  _ = account.settle(exposures, second_look, thresholds) catch _ { return }
+}
+
+// Rule 9. However many sensors are bad, if they're all set aside, a still meter is refused or read
+// within a count of the last whole one that the lowest wheel passed.
+pub proof fn bad_sensors_set_aside_cost_one_count(
+  set_aside: Suspects,
+  exposures: [Exposure],
+  second_look: Exposure,
+  thresholds: Thresholds,
+  angles: [Int],
+) {
+  require 1 <= exposures.size, are_geared(angles)
+  require are_healthy_besides(set_aside, exposures, angles, thresholds)
+
+  spec turn = value_count(exposures.size)
+  spec whole = angles[0].floor_div(100)
+
+  claim if decode_without(set_aside, exposures, second_look, thresholds) returns reading {
+    reading.value == (whole - 1).floor_mod(turn)
+      or reading.value == whole.floor_mod(turn)
+      or reading.value == (whole + 1).floor_mod(turn)
+  }
+
+  views = views_of(exposures_without(set_aside, exposures), thresholds)
+  truth_fits_the_rest(set_aside, exposures, thresholds, angles)
+  prove fits_best(views, last_digits(true_count(views, angles), views.size))
+  prove every value in 0..turn {
+    if is_the_reading(views, value) {
+      value == (whole - 1).floor_mod(turn)
+        or value == whole.floor_mod(turn)
+        or value == (whole + 1).floor_mod(turn)
+    }
+  } by {
+    reading_is_beside_the_truth(views, angles, value)
+  }
+}
+
+// With nothing set aside, a visit's read is `read`'s, so rules 1 to 3 carry over.
+pub proof fn nothing_set_aside_changes_nothing(
+  set_aside: Suspects,
+  exposures: [Exposure],
+  second_look: Exposure,
+  thresholds: Thresholds,
+) {
+  require 1 <= exposures.size <= max_wheels, set_aside.is_empty()
+
+  claim if decode_burst(exposures, second_look, thresholds) returns reading {
+    decode_without(set_aside, exposures, second_look, thresholds) returns reading
+  }
+
+  claim if decode_burst(exposures, second_look, thresholds) fails refusal {
+    decode_without(set_aside, exposures, second_look, thresholds) fails refusal
+  }
+
+  prove leave_out(set_aside, 0, second_look) == second_look
+  prove exposures_without(set_aside, exposures) == exposures
+}
+
+// The run that a visit learns from has just the values that its tally would accept.
+pub proof fn reach_is_what_the_tally_accepts(account: Account, views: [View]) {
+  require views.size == account.tally.wheels
+
+  spec turn = full_turn(account.tally.wheels)
+  claim has_fit(views, account.reach())
+    == any value in 0..turn { account.is_within_reach(value) and misfit(views, value) == 0 }
+
+  claim has_fit_near_a_carry(views, account.reach()) == any value in 0..turn {
+    account.is_within_reach(value)
+      and misfit(views, value) == 0
+      and value.floor_mod(10) is not 1..=7
+  }
+
+  run = account.reach()
+  prove every count in run.first..run.first + run.size {
+    value = if count < 0 { count + turn } else if count >= turn { count - turn } else { count }
+    0 <= value < turn
+      and account.is_within_reach(value)
+      and misfit(views, value) == misfit(views, count)
+      and value.floor_mod(10) == count.floor_mod(10)
+  } by {
+    a_turn_later_fits_alike(views, count)
+    a_turn_later_fits_alike(views, count - turn)
+  }
+
+  prove every value in 0..turn {
+    count = account.tally.billed_to
+      + if account.counts_to(value) == turn - 1 { -1 } else { account.counts_to(value) }
+    if account.is_within_reach(value) {
+      run.first <= count < run.first + run.size
+        and misfit(views, value) == misfit(views, count)
+        and value.floor_mod(10) == count.floor_mod(10)
+    }
+  } by {
+    a_turn_later_fits_alike(views, value)
+    a_turn_later_fits_alike(views, value - turn)
+  }
+}
+
+// An account that's saved opens again just as it was, if its total is one that a tally can open
+// with.
+pub proof fn saved_account_opens_again(account: Account) {
+  require account.tally.total <= 1 << 56
+
+  claim identical(Account.from_saved(account.saved()), account)
+}
+
+// No answer from the optics makes a visit panic, while the total has room for a turn.
+pub fn visit_never_panics(edit account: Account, allowance: Size, thresholds: Thresholds) -> Visit
+    fails Refusal | TallyError uses Optics {
+  proved require account.tally.total <= 1 << 62
+  claim never panics
+
+  account.visit(allowance, thresholds)
 }

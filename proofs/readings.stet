@@ -393,12 +393,29 @@ proof fn reading_is_within_a_count(views: [View], angles: [Int], bad: Wheel, val
     count = true_count(views, angles)
     true_value_fits(views, angles, bad)
     prove fits_best(views, last_digits(count, views.size))
-
-    next_count_follows(count - 1, views.size)
-
-    // The reading is the true count, or the one before it.
-    prove count == whole or count == whole + 1
+    reading_is_beside_the_truth(views, angles, value)
   }
+}
+
+// If the true count fits best, the reading is that or the one before it.
+proof fn reading_is_beside_the_truth(views: [View], angles: [Int], value: Int) {
+  require views.size >= 1, angles.size >= 1, is_the_reading(views, value)
+
+  spec count = true_count(views, angles)
+
+  require fits_best(views, last_digits(count, views.size))
+
+  spec turn = value_count(views.size)
+  spec whole = angles[0].floor_div(100)
+  claim value == (whole - 1).floor_mod(turn)
+    or value == whole.floor_mod(turn)
+    or value == (whole + 1).floor_mod(turn)
+
+  last_digits_wrap(whole - 1, views.size)
+  last_digits_wrap(whole, views.size)
+  last_digits_wrap(whole + 1, views.size)
+  next_count_follows(count - 1, views.size)
+  prove count == whole or count == whole + 1
 }
 
 proof fn unclear_is_not_wrong(exposure: Exposure, thresholds: Thresholds, angle: Int, bad: Sensor) {

@@ -1,0 +1,148 @@
+// Why setting sensors aside does no harm to a still meter.
+//
+// Once every bad sensor is left out, the true value fits. So a reading is beside it, and a bad
+// sensor is always one of those that could be to blame, which stops any other from being the only
+// one.
+
+part of proved
+
+proof fn clear_tracks_fit(view: View, first: Tracks, last: Tracks, unclear: Tracks) {
+  require agrees(view, first, last, unclear), (first ^ last).count_ones() <= 1
+  require (view.open | view.blocked) & unclear == 0
+  claim wrong_tracks(view, first).count_ones() == 0
+    or wrong_tracks(view, last).count_ones() == 0 by bits
+}
+
+proof fn unclear_sensors_are_not_wrong(exposure: Exposure, thresholds: Thresholds, angle: Int) {
+  require every sensor: Sensor {
+    is_unclear(exposure, sensor, thresholds) or is_healthy(exposure, sensor, angle, thresholds)
+  }
+
+  spec view = exposure.view(thresholds)
+  claim true_cost(view, angle) == 0
+
+  unclear: Tracks = (view.open | view.blocked) ^ 0x7f
+  view_agrees(exposure, thresholds, angle, unclear)
+  beam_has_one_edge(angle)
+  clear_tracks_fit(view, slots_of(first_sector(angle)), slots_of(last_sector(angle)), unclear)
+}
+
+proof fn truth_fits_the_rest(
+  left_out: Suspects,
+  exposures: [Exposure],
+  thresholds: Thresholds,
+  angles: [Int],
+) {
+  require exposures.size >= 1, are_geared(angles)
+  require are_healthy_besides(left_out, exposures, angles, thresholds)
+
+  spec views = views_of(exposures_without(left_out, exposures), thresholds)
+  claim misfit(views, last_digits(true_count(views, angles), views.size)) == 0
+
+  prove every wheel in 0..views.size { true_cost(views[wheel], angles[wheel]) == 0 } by {
+    unclear_sensors_are_not_wrong(
+      leave_out(left_out, wheel, exposures[wheel]),
+      thresholds,
+      angles[wheel],
+    )
+  }
+
+  true_value_fits(views, angles, -1)
+}
+
+proof fn digits_repeat(views: [View], wheel: Int, count: Int, offset: Int) {
+  require 0 <= wheel
+  decreases views.size - wheel
+
+  spec later = count + value_count(views.size - wheel)
+  claim misfit_from(views, wheel, later, offset) == misfit_from(views, wheel, count, offset)
+
+  if wheel >= views.size { return }
+  position = position_of(count, offset)
+  prove position_of(later, offset) == position
+  prove later.floor_div(10) == count.floor_div(10) + value_count(views.size - wheel - 1)
+  digits_repeat(views, wheel + 1, count.floor_div(10), carried(position - 1))
+  digits_repeat(views, wheel + 1, count.floor_div(10), carried(position))
+  digits_repeat(views, wheel + 1, count.floor_div(10), carried(position + 1))
+}
+
+proof fn turn_is_value_count(wheels: WheelCount) {
+  claim full_turn(wheels) == value_count(wheels)
+
+  if wheels > 1 { turn_is_value_count(wheels - 1) }
+}
+
+proof fn a_turn_later_fits_alike(views: [View], count: Int) {
+  require 1 <= views.size <= max_wheels
+
+  spec later = count + full_turn(views.size)
+  claim misfit(views, later) == misfit(views, count) and later.floor_mod(10) == count.floor_mod(10)
+
+  turn_is_value_count(views.size)
+  prove every offset in 0..4 {
+    misfit_from(views, 0, later, offset) == misfit_from(views, 0, count, offset)
+  } by {
+    digits_repeat(views, 0, count, offset)
+  }
+}
+
+// With every bad sensor left out, a value fits, and it's within reach if the meter is.
+proof fn truth_is_within_reach(
+  account: Account,
+  left_out: Suspects,
+  evidence: Evidence,
+  angles: [Int],
+) {
+  spec turn = full_turn(account.tally.wheels)
+
+  require evidence.exposures.size == account.tally.wheels, are_geared(angles)
+  require are_healthy_besides(left_out, evidence.exposures, angles, evidence.thresholds)
+  require account.is_within_reach(angles[0].floor_div(100).floor_mod(turn))
+  require account.is_within_reach(angles[0].ceil_div(100).floor_mod(turn))
+
+  spec views = evidence.views(left_out)
+  claim has_fit(views, evidence.register()) and has_fit(views, account.reach())
+
+  count = true_count(views, angles)
+  value = last_digits(count, views.size)
+  truth_fits_the_rest(left_out, evidence.exposures, evidence.thresholds, angles)
+  turn_is_value_count(views.size)
+  last_digits_wrap(count, views.size)
+  prove count == angles[0].floor_div(100) or count == angles[0].ceil_div(100)
+  prove 0 <= value < turn and account.is_within_reach(value) and misfit(views, value) == 0
+  reach_is_what_the_tally_accepts(account, views)
+}
+
+proof fn only_bad_sensor_is_learned(
+  account: Account,
+  exposures: [Exposure],
+  thresholds: Thresholds,
+  angles: [Int],
+  wheel: Wheel,
+  sensor: Sensor,
+) {
+  spec turn = full_turn(account.tally.wheels)
+  spec before = account.set_aside()
+
+  require exposures.size == account.tally.wheels, are_geared(angles)
+  require are_healthy_besides(before.with_sensor(wheel, sensor), exposures, angles, thresholds)
+  require account.is_within_reach(angles[0].floor_div(100).floor_mod(turn))
+  require account.is_within_reach(angles[0].ceil_div(100).floor_mod(turn))
+
+  spec evidence = Evidence { exposures, thresholds, reach: account.reach() }
+  claim every w in 0..exposures.size {
+    every s: Sensor {
+      if account.aside.after(evidence).sensors().has(w, s) and not before.has(w, s) {
+        not is_healthy(exposures[w], s, angles[w], thresholds)
+      }
+    }
+  }
+
+  if are_healthy_besides(before, exposures, angles, thresholds) {
+    truth_is_within_reach(account, before, evidence, angles)
+  } else {
+    truth_is_within_reach(account, before.with_sensor(wheel, sensor), evidence, angles)
+    prove evidence.blames(before, wheel, sensor)
+    prove not is_healthy(exposures[wheel], sensor, angles[wheel], thresholds)
+  }
+}
