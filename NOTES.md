@@ -22,9 +22,10 @@ None.
 7. `read` builds into firmware that has no C library. So do opening a saved account, a visit, and
    saving it again.
 8. If my meter stands still within reach, with at most one bad sensor besides those set aside, a
-   visit sets no healthy sensor aside. A meter that's between two values is within reach if both are.
-9. If every bad sensor is set aside, however many there are, my still meter is refused or read within
-   one count, as in rule 3.
+   visit sets no healthy sensor aside. A meter that's between two values is within reach if both
+   are.
+9. If every bad sensor is set aside, however many there are, my still meter is refused or read
+   within one count, as in rule 3.
 10. A refused read bills nothing, even when it shows which sensor is bad.
 
 Rules 1 to 7 apply to an account's visit too, where a sensor counts as bad while it's set aside.
@@ -57,15 +58,23 @@ Rules 1 to 7 apply to an account's visit too, where a sensor counts as bad while
 ## Accounts
 - An account opens as a tally does, with no sensors set aside. It can be saved as plain numbers and
   opened again, and then behaves the same. Numbers out of range are refused.
-- A visit's limit is three more than the sum of the allowances since the last accepted value, its own
-  included, but never over half a turn. A value is *within reach* if the tally, as the visit found
-  it, would accept it with that limit.
-- A visit makes one read, in which sensors that are set aside are treated as saturated at both looks.
-  It records the reading with its limit, or fails with the read's refusal or the tally's error.
+- A visit's limit is three more than the sum of the allowances since the last accepted value, its
+  own included, but never over half a turn. A value is *within reach* if the tally, as the visit
+  found it, would accept it with that limit.
+- A visit makes one read, in which sensors that are set aside are treated as saturated at both
+  looks. It records the reading with its limit, or fails with the read's refusal or the tally's
+  error.
 - A visit learns only if its read gives a reading or `ambiguous`. It judges the first look, without
   the sensors already set aside. What it learns counts from the next visit, even if this one fails.
-- A value *fits* if the gears allow it with no sensor contradicted. A sensor is set aside if no value
-  fits, within reach or not; with it left out too, some value within reach fits, and that's true of
-  no other sensor; and each such value ends in 1 to 7.
+- A value *fits* if the gears allow it with no sensor contradicted. A sensor is set aside if no
+  value fits, within reach or not; with it left out too, some value within reach fits, and that's
+  true of no other sensor; and each such value ends in 1 to 7.
 - A sensor is taken back when it clearly sees what it missed, a slot or solid disk, and with it
   counted again some value within reach fits. Taking them all back by hand changes nothing else.
+- A value that's one count behind the last is accepted, and adds nothing. So it's within reach, and
+  the sum of the allowances starts again after it.
+- A visit whose samples aren't answered still counts its allowance.
+- Several sensors can be taken back at one visit. Each is judged with the others still left out.
+- A saved account is refused if a tally couldn't open with its numbers, which includes a total over
+  2^56. So is one whose allowances are negative or over half a turn, where their sum stops, or that
+  has a sensor which the meter lacks, or which missed both a slot and solid disk.

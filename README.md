@@ -38,14 +38,88 @@ fn main() {
 | `decode(exposures, thresholds)` | Reads levels that you sampled yourself. It has one look at each wheel, so it **can't see movement**. |
 | `Thresholds` | The levels that mean a slot, solid disk and saturation. The defaults suit a 12-bit converter. |
 | `Tally.record(value, limit)` | Adds the water that passed since the last reading, and returns it. It fails if that's over the limit, which is half a turn of the register by default, and never more than three counts short of a whole one. |
+| `Account` | Follows one meter from visit to visit. It keeps the tally's limit for you, and sets bad sensors aside. |
 | `simulator.Meter` | A meter with play in its gears, stray light, noise and faults. |
 
 Wheel 0 is the lowest, and values are in counts of that wheel. demo/main.stet takes a meter through
 a rollover and two faults.
 
+## Accounts
+One dead lamp on a high wheel can have every read refused until that wheel turns. An account knows
+how much water can have passed, which often shows which sensor is bad, and leaves it out from then
+on.
+
+```stet
+import park/meterwheels { Account, Optics }
+import park/meterwheels/simulator { Meter }
+
+fn main() {
+  // Without this lamp, the thousands wheel's 3 looks as much like a 6.
+  var meter = Meter(6, water: 3_100_00)
+  meter.faults[(3, 2)] = :dead_lamp
+  var saved = Account(6, billed_to: 3_100).saved()
+  for _ in 0..2 {
+    meter.water += 154_00
+    var account = Account.from_saved(saved)
+    outcome = with Optics = edit meter {
+      visit = account.visit(allowance: 1_000)
+      "{visit.reading.value.zero_pad(6)} adds {visit.added}"
+    } catch error {
+      "not billed: {error}"
+    }
+
+    saved = account.saved()  // A visit that fails changes the account too.
+    Console.print("{outcome}\n  set aside: {account.set_aside()}")
+  }
+}
+```
+```text
+not billed: distant readings fit equally well (suspects: wheel 3 sensor 1, wheel 3 sensor 2)
+  set aside: wheel 3 sensor 2
+003408 adds 308
+  set aside: wheel 3 sensor 2
+```
+
+| Name | What it does |
+|-|-|
+| `Account(wheels, billed_to, total)` | Opens an account, as `Tally` opens a tally. |
+| `visit(allowance, thresholds)` | Makes one read and records it. It returns the reading and the counts added, or fails with the read's `Refusal` or the tally's `TallyError`. |
+| `tally`, `set_aside()` | Its tally, and the sensors that its reads leave out and name as suspects, as if they were saturated. |
+| `take_all_back()` | Counts every sensor again, as after a repair. |
+| `saved()`, `Account.from_saved(saved)` | Saves it as a `SavedAccount`'s six integers, and opens it again. Numbers out of range fail with `OutOfRange`. |
+
+The allowance is the most counts that can have passed since the visit before. A visit's limit is
+three more than the sum of the allowances since the last accepted value, but never over half a turn.
+A value is *within reach* if the tally would accept it with that limit, and it *fits* if the gears
+allow it with no sensor contradicted.
+
+A visit learns from its first look, if its read gives a reading or `ambiguous`, and what it learns
+counts from the next visit.
+- It sets a sensor aside if no value fits, but one within reach would without that sensor, and
+  that's true of no other. Each such value has to end in 1 to 7, clear of a carry.
+- It takes a sensor back when that clearly sees what it missed, a slot or solid disk, and with it
+  counted again a value within reach fits.
+
+### What an account can't do
+- **A fault that never has just one explanation** is never set aside, and its refusals go on until
+  the wheel turns. With an allowance of 4,000, the meter above could as well be at 6,254 with sensor
+  1 bad. Each refusal widens the reach, so visit often, and keep allowances no larger than you need.
+- **Two sensors that go bad together** can give a wrong reading that's billed, or get a healthy
+  sensor set aside. If the meter above lost sensor 1's lamp too, it would read 6,254 with no
+  suspects, and only the limit would stop that.
+- **More water than the allowance** fails as `over_limit` until the allowances catch up. With a bad
+  sensor as well, or on a meter that ran backward, it can get a healthy sensor set aside, and a
+  wrong value billed after that. Past half a turn they never catch up, and you need a new account.
+- **A sensor that's set aside counts as bad,** even if it's been mended. It uses up the margin for
+  one bad sensor, so another can give a wrong reading, and so can running water near a carry. On the
+  lowest wheel it can hide movement. Several on one wheel can have it refused at some digits.
+- A mended sensor stays aside until its wheel shows it what it missed, which on a high wheel can
+  take years. So call `take_all_back` after a repair.
+
 ## Firmware
-`read` builds into firmware that has no C library. firmware/meter.stet exports one function that
-calls it, and is a model for your own.
+`read` and accounts build into firmware that has no C library. firmware/meter.stet exports a
+function that reads, and one that opens a saved account, visits and saves it again. It's a model for
+your own.
 
 ```sh
 stet build --lib c --freestanding firmware/meter.stet -o tmp/firmware
@@ -123,6 +197,21 @@ third uses misfit.stet's count of contradicted sensors.
   even if a different sensor is bad at each read. This assumes the meter in mechanism.stet, that it
   stands still during each read, and that it doesn't run backward.
 
+**Accounts**
+- A visit makes one burst, just as a read does, and judges its levels as `read` would if the sensors
+  that are set aside were saturated at both looks. With none set aside, it reads as `read` does.
+- It accepts just the readings that are within reach, and adds the counts up to them. One that fails
+  bills nothing, and its allowance is kept for the next.
+- It sets a sensor aside, and takes one back, just when "Accounts" says. Taking them all back by
+  hand changes nothing else.
+- If a still meter is within reach, with at most one bad sensor besides those set aside, a visit
+  sets no healthy sensor aside. A meter that's between two values is within reach if both are.
+- If every bad sensor is set aside, however many there are, a still meter is refused, or read within
+  one count of the last value that the lowest wheel reached. This and the one before assume the
+  meter in mechanism.stet.
+- A saved account opens again just as it was, while its total is no more than 2^56, and no answer
+  from the optics makes a visit to it panic. No numbers make `from_saved` panic.
+
 ## What's only tested
 - Which sensors are named as suspects. On a still meter, healthy sensors give none. With one bad
   sensor, a refusal names it, and the simulator has six kinds of fault to try that on. The search's
@@ -133,7 +222,12 @@ third uses misfit.stet's count of contradicted sensors.
 - That the simulator is a meter of the kind that the proofs assume.
 - That a healthy meter is read, and not refused, while its water runs slowly or well clear of a
   carry.
-- That `read` builds into firmware. test/firmware.sh makes that build in `stet test --scripts`.
+- That an account keeps billing. In 160 simulated half-years of daily visits, one dead lamp leaves
+  no meter unbilled for a month. Accounts are also compared with a plain version of their rules.
+- That running water doesn't get a healthy meter's sensors set aside.
+- That each saved number is refused when it's out of range.
+- That `read` and accounts build into firmware. test/firmware.sh makes that build in
+  `stet test --scripts`.
 - The wording of refusals and errors.
 
 `decode`'s number of wheels, `Thresholds`' order and the size of a tally's total are checked at run
@@ -166,12 +260,14 @@ time, as are the simulator's sums.
   rejects. A meter that really runs back further is billed as a rollover if the limit reaches round
   to it, so **keep the limit well short of a whole turn.**
 - The limit runs from the last value that was accepted. If you don't raise it after `record` fails,
-  later readings fail too, until the register comes round and a whole turn goes unbilled.
+  later readings fail too, until the register comes round and a whole turn goes unbilled. An account
+  raises it for you.
 - If your `Optics` panics, or a limit stops the job, the burst is cut short with the power and
   perhaps a wheel's lamps still on. If your program carries on after that, hold a value whose
   `cleanup` switches everything off, as tests/stopping.tests does.
 
 ## Speed
 On one desktop core, decoding nine wheels takes about 0.4 µs, and 2.5 µs when most sensors are
-fogged. `read`'s checks for movement add about 3 µs. The power to the optics is already off by then.
+fogged. `read`'s checks for movement add about 3 µs. A visit takes a few more to learn, and about
+250 µs when it has to try leaving out each sensor. The power to the optics is already off by then.
 To measure decoding, run `stet build bench/main.stet -o tmp/bench && tmp/bench`.

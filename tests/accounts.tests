@@ -245,3 +245,20 @@ test "a sensor that's set aside is left out of the second look too" {
   home.meter.flow = 5
   expect home.visit_at(6) == "adds 6 [(0, 0)]"
 }
+
+// README.md warns of each of these.
+test "two lamps that die together can be billed for a wrong value" with Optics = Meter(6, 3254_00) {
+  Optics.faults[(3, 1)] = :dead_lamp
+  Optics.faults[(3, 2)] = :dead_lamp
+  var account = Account(6, 3100)
+  expect account.visit(4000).reading.value == 6254 and account.set_aside().is_empty()
+}
+
+test "more water than the allowance can get the wrong sensor blamed"
+    with Optics = Meter(6, 6254_00) {
+  Optics.faults[(3, 1)] = :light_leak
+  var account = Account(6, 3100)
+  expect account.visit(1000) fails Refusal { reason: :ambiguous, .. }
+  expect account.set_aside().list() == [(3, 2)]
+  expect account.visit(0).reading.value == 3254
+}
