@@ -121,6 +121,8 @@ pub fn Account.visit(edit self, allowance: Size, thresholds: Thresholds = Thresh
       and are_samples(Optics.sample.calls, given + [second_look])
   }
 
+  claim every Account.settle(left, _, _, _) returned _ { identical(self, left) }
+  claim every Account.settle(left, _, _, _) failed _ { identical(self, left) }
   claim if succeeds { Account.settle returned result }
   claim if fails error { Account.settle failed error or Optics.sample returned none }
   claim if Account.settle never called {
@@ -193,6 +195,7 @@ internal fn Account.settle(
   Visit { reading, added }
 }
 
+// A burst's reading, as it would be if these sensors were saturated at both looks.
 internal fn decode_without(
   left_out: Suspects,
   exposures: [Exposure],
