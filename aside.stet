@@ -44,7 +44,6 @@ pub fn Aside.after(self, evidence: Evidence) -> Aside {
   proof part_is_possible(kept, self, wheels)
   if evidence.fits(@sensors(), evidence.register()) != :nothing { return kept }
   (wheel, sensor) = evidence.culprit(@sensors()) else return kept
-  prove evidence.is_culprit(@sensors(), wheel, sensor)
   proof one_more_is_possible(kept, self, wheels, wheel, sensor)
   if evidence.exposures[wheel].view(evidence.thresholds).is_open(sensor) {
     Aside { ..kept, missed_disk: kept.missed_disk.with_sensor(wheel, sensor) }
@@ -113,14 +112,11 @@ fn Evidence.culprit(self, left_out: Suspects) -> (Wheel, Sensor)? {
 
   var found: (Wheel, Sensor)? = none
   for wheel in 0..@exposures.size {
-    invariant @blames_only(found, left_out, wheel, 0)
-
     for sensor in 0..sensors_per_wheel {
       invariant @blames_only(found, left_out, wheel, sensor)
 
       if left_out.has(wheel, sensor) { continue }
       fits = @fits(left_out.with_sensor(wheel, sensor), @reach)
-      prove (fits != :nothing) == @blames(left_out, wheel, sensor)
       if fits == :nothing { continue }
       if fits == :near_a_carry or found is not none { return none }
       found = (wheel, sensor)
@@ -142,7 +138,6 @@ fn Evidence.fits(self, left_out: Suspects, run: Run) -> Fits {
     views[wheel] = leave_out(left_out, wheel, exposure).view(@thresholds)
   }
 
-  prove views[..@exposures.size] == given
   fits_in(views[..@exposures.size], run)
 }
 

@@ -63,6 +63,7 @@ pub fn fits_in(views: [View], run: Run) -> Fits {
   // There's nothing above the top wheel to contradict.
   var above: Rows = [[0; 9]; 2]
   for wheel in reverse 1..views.size {
+    // The rows so far give the fewest steps to a fit of the wheels that are done.
     invariant are_rows(views, wheel, starts[wheel], above)
 
     proof rows_are_least(views, wheel, starts[wheel], above)
@@ -71,8 +72,6 @@ pub fn fits_in(views: [View], run: Run) -> Fits {
 
   var fits = Fits.nothing
   for step in 0..10 {
-    invariant fits != :near_a_carry
-    invariant if fits == :clear_of_a_carry { has_fit(views, run) }
     invariant every count in run.first..run.first + run.size {
       if (count - run.first) % 10 < step and misfit(views, count) == 0 {
         fits == :clear_of_a_carry and count.floor_mod(10) is 1..=7

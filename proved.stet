@@ -308,7 +308,6 @@ pub proof fn bad_sensors_set_aside_cost_one_count(
 
   views = views_of(exposures_without(set_aside, exposures), thresholds)
   truth_fits_the_rest(set_aside, exposures, thresholds, angles)
-  prove fits_best(views, last_digits(true_count(views, angles), views.size))
   prove every value in 0..turn {
     if is_the_reading(views, value) {
       value == (whole - 1).floor_mod(turn)
@@ -337,7 +336,6 @@ pub proof fn nothing_set_aside_changes_nothing(
     decode_without(set_aside, exposures, second_look, thresholds) fails refusal
   }
 
-  prove leave_out(set_aside, 0, second_look) == second_look
   prove exposures_without(set_aside, exposures) == exposures
 }
 
@@ -364,7 +362,6 @@ pub proof fn reach_is_what_the_tally_accepts(account: Account, views: [View]) {
       and value.floor_mod(10) == count.floor_mod(10)
   } by {
     a_turn_later_fits_alike(views, count)
-    a_turn_later_fits_alike(views, count - turn)
   }
 
   prove every value in 0..turn {
@@ -376,6 +373,7 @@ pub proof fn reach_is_what_the_tally_accepts(account: Account, views: [View]) {
         and value.floor_mod(10) == count.floor_mod(10)
     }
   } by {
+    // The run's count is the value itself, or a turn away from it.
     a_turn_later_fits_alike(views, value)
     a_turn_later_fits_alike(views, value - turn)
   }

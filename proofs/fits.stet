@@ -40,18 +40,9 @@ proof fn none_fits_sooner(
 
   sum = start.floor_mod(10) + step
   position = sum % 10 * sectors_per_digit + offset
-  prove position == position_of(count, offset)
   if contradictions(views[wheel], position) > 0 { return }
   prove every next in carried(position - 1)..=carried(position + 1) {
     misfit_from(views, wheel + 1, count.floor_div(10), next) > 0
-  } by {
-    prove is_least(
-      views,
-      wheel + 1,
-      start.floor_div(10) + sum / 10,
-      next,
-      above[sum / 10][next + bias],
-    )
   }
 }
 
@@ -70,23 +61,7 @@ proof fn steps_lead_to_a_fit(
   claim steps >= step and (steps - step) % 10 == 0
   claim if steps < step + most_steps { misfit_from(views, wheel, start + steps, offset) == 0 }
 
-  sum = start.floor_mod(10) + step
-  position = sum % 10 * sectors_per_digit + offset
-  prove position == position_of(start + steps, offset)
   if steps >= step + most_steps { return }
-  prove every next in carried(position - 1)..=carried(position + 1) {
-    if steps == step + 10 * above[sum / 10][next + bias] {
-      misfit_from(views, wheel + 1, (start + steps).floor_div(10), next) == 0
-    }
-  } by {
-    prove is_least(
-      views,
-      wheel + 1,
-      start.floor_div(10) + sum / 10,
-      next,
-      above[sum / 10][next + bias],
-    )
-  }
 }
 
 proof fn steps_are_least(
@@ -117,6 +92,7 @@ proof fn steps_are_least(
       misfit_from(views, wheel, start + carry + steps, offset) == 0
     }
   } by {
+    // Whichever digit gave the least, its steps end at a fit.
     steps_lead_to_a_fit(views, wheel, start, step, offset, above)
   }
 }

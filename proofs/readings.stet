@@ -390,9 +390,7 @@ proof fn reading_is_within_a_count(views: [View], angles: [Int], bad: Wheel, val
   if misfit(views, value) == 0 {
     perfect_value_is_near(views, angles, bad, value)
   } else {
-    count = true_count(views, angles)
     true_value_fits(views, angles, bad)
-    prove fits_best(views, last_digits(count, views.size))
     reading_is_beside_the_truth(views, angles, value)
   }
 }
@@ -415,7 +413,6 @@ proof fn reading_is_beside_the_truth(views: [View], angles: [Int], value: Int) {
   last_digits_wrap(whole, views.size)
   last_digits_wrap(whole + 1, views.size)
   next_count_follows(count - 1, views.size)
-  prove count == whole or count == whole + 1
 }
 
 proof fn unclear_is_not_wrong(exposure: Exposure, thresholds: Thresholds, angle: Int, bad: Sensor) {

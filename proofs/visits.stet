@@ -6,13 +6,6 @@
 
 part of proved
 
-proof fn clear_tracks_fit(view: View, first: Tracks, last: Tracks, unclear: Tracks) {
-  require agrees(view, first, last, unclear), (first ^ last).count_ones() <= 1
-  require (view.open | view.blocked) & unclear == 0
-  claim wrong_tracks(view, first).count_ones() == 0
-    or wrong_tracks(view, last).count_ones() == 0 by bits
-}
-
 proof fn unclear_sensors_are_not_wrong(exposure: Exposure, thresholds: Thresholds, angle: Int) {
   require every sensor: Sensor {
     is_unclear(exposure, sensor, thresholds) or is_healthy(exposure, sensor, angle, thresholds)
@@ -21,10 +14,7 @@ proof fn unclear_sensors_are_not_wrong(exposure: Exposure, thresholds: Threshold
   spec view = exposure.view(thresholds)
   claim true_cost(view, angle) == 0
 
-  unclear: Tracks = (view.open | view.blocked) ^ 0x7f
-  view_agrees(exposure, thresholds, angle, unclear)
   beam_has_one_edge(angle)
-  clear_tracks_fit(view, slots_of(first_sector(angle)), slots_of(last_sector(angle)), unclear)
 }
 
 proof fn truth_fits_the_rest(
@@ -59,8 +49,6 @@ proof fn digits_repeat(views: [View], wheel: Int, count: Int, offset: Int) {
 
   if wheel >= views.size { return }
   position = position_of(count, offset)
-  prove position_of(later, offset) == position
-  prove later.floor_div(10) == count.floor_div(10) + value_count(views.size - wheel - 1)
   digits_repeat(views, wheel + 1, count.floor_div(10), carried(position - 1))
   digits_repeat(views, wheel + 1, count.floor_div(10), carried(position))
   digits_repeat(views, wheel + 1, count.floor_div(10), carried(position + 1))
@@ -78,7 +66,6 @@ proof fn a_turn_later_fits_alike(views: [View], count: Int) {
   spec later = count + full_turn(views.size)
   claim misfit(views, later) == misfit(views, count) and later.floor_mod(10) == count.floor_mod(10)
 
-  turn_is_value_count(views.size)
   prove every offset in 0..4 {
     misfit_from(views, 0, later, offset) == misfit_from(views, 0, count, offset)
   } by {
@@ -104,12 +91,10 @@ proof fn truth_is_within_reach(
   claim has_fit(views, evidence.register()) and has_fit(views, account.reach())
 
   count = true_count(views, angles)
-  value = last_digits(count, views.size)
   truth_fits_the_rest(left_out, evidence.exposures, evidence.thresholds, angles)
   turn_is_value_count(views.size)
   last_digits_wrap(count, views.size)
   prove count == angles[0].floor_div(100) or count == angles[0].ceil_div(100)
-  prove 0 <= value < turn and account.is_within_reach(value) and misfit(views, value) == 0
   reach_is_what_the_tally_accepts(account, views)
 }
 
