@@ -107,9 +107,9 @@ counts from the next visit.
 - **Two sensors that go bad together** can give a wrong reading that's billed, or get a healthy
   sensor set aside. If the meter above lost sensor 1's lamp too, it would read 6,254 with no
   suspects, and only the limit would stop that.
-- **More water than the allowance** fails as `over_limit` until the allowances catch up. With a bad
-  sensor as well, or on a meter that ran backward, it can get a healthy sensor set aside, and a
-  wrong value billed after that. Past half a turn they never catch up, and you need a new account.
+- **More water than the allowance** fails as `over_limit` until the allowances catch up. Past half a
+  turn they never do, and you need a new account. While a meter is out of reach, whether it's ahead
+  or ran backward, one bad sensor can get a healthy one set aside, and a wrong value billed after.
 - **A sensor that's set aside counts as bad,** even if it's been mended. It uses up the margin for
   one bad sensor, so another can give a wrong reading, and so can running water near a carry. On the
   lowest wheel it can hide movement. Several on one wheel can have it refused at some digits.
