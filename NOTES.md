@@ -1,7 +1,12 @@
 # Notes
 
 ## Open questions about the spec
-None.
+- **Is an entry that's just behind the last billed value handled as you want?** As the ticket is
+  written, 232 with two wheels left off, after 023,254 was billed, would add 999,946 though no water
+  passed. That breaks rule 5, so such an entry adds nothing, or is refused. "Entries" has the rule.
+- **Should an entry that's further behind be refused too?** It's billed as a rollover, as the ticket
+  says, so a slip of the pen, a meter that ran backward or an earlier bill that was too high costs
+  most of a turn. Only a limit could stop that, and the ticket gives none.
 
 ## Rules that must always hold
 1. With healthy sensors, my meter is always read while it stands still, as the value just before or
@@ -19,16 +24,19 @@ None.
 6. A read takes one brief burst of power, is never retried, and leaves the lamps and the power off
    whether it gives a reading or a refusal. After a panic, switching off is the caller's job, since
    cleanups in `read` would break rule 7.
-7. `read` builds into firmware that has no C library. So do opening a saved account, a visit, and
-   saving it again.
+7. `read` builds into firmware that has no C library. So do opening a saved account, a visit, an
+   entry, and saving it again.
 8. If my meter stands still within reach, with at most one bad sensor besides those set aside, a
    visit sets no healthy sensor aside. A meter that's between two values is within reach if both
    are.
 9. If every bad sensor is set aside, however many there are, my still meter is refused or read
    within one count, as in rule 3.
 10. A refused read bills nothing, even when it shows which sensor is bad.
+11. An entry that's refused changes nothing.
+12. An entry adds to the total just what it returns, and never changes which sensors are set aside.
 
 Rules 1 to 7 apply to an account's visit too, where a sensor counts as bad while it's set aside.
+Rules 4 and 5 apply to an entry, for any value that its dial could have shown.
 
 ## Other rules
 - Each wheel has seven sensors, though two bad ones can then give a wrong reading.
@@ -59,8 +67,9 @@ Rules 1 to 7 apply to an account's visit too, where a sensor counts as bad while
 - An account opens as a tally does, with no sensors set aside. It can be saved as plain numbers and
   opened again, and then behaves the same. Numbers out of range are refused.
 - A visit's limit is three more than the sum of the allowances since the last accepted value, its
-  own included, but never over half a turn. A value is *within reach* if the tally, as the visit
-  found it, would accept it with that limit.
+  own included, but never over half a turn. After an entry, the sum starts from what that could
+  hide. A value is *within reach* if the tally, as the visit found it, would accept it with that
+  limit.
 - A visit makes one read, in which sensors that are set aside are treated as saturated at both
   looks. It records the reading with its limit, or fails with the read's refusal or the tally's
   error.
@@ -78,3 +87,18 @@ Rules 1 to 7 apply to an account's visit too, where a sensor counts as bad while
 - A saved account is refused if a tally couldn't open with its numbers, which includes a total over
   2^56. So is one whose allowances are negative or over half a turn, where their sum stops, or that
   has a sensor which the meter lacks, or which missed both a slot and solid disk.
+
+## Entries
+- An entry gives the digits that were read by eye, and how many of the lowest wheels were left off,
+  which is none by default. Those wheels count as 0. It uses neither the lamps nor the power.
+- It adds the counts from the last billed value up to the entered one, across a rollover too, and
+  returns them. Neither the allowances nor half a turn limit it. Visits go on from that value.
+- The sum of the allowances starts again at the most that the wheels left off could hide: 0, 9, 99
+  and so on.
+- It's refused if either number is negative, if it leaves off every wheel or more, or if the
+  remaining wheels can't show the digits.
+- By rule 5, an entry adds nothing if its dial could have shown the last billed value, or one count
+  less. The last billed value then stays, and the sum of the allowances starts again as above.
+- Also by rule 5, it's refused if the most that its dial could have shown is two counts behind the
+  last billed value. So 232 with two left off adds nothing after 023,200 to 023,300, is refused
+  after 023,301, and is a rollover after 023,302.
