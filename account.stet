@@ -22,8 +22,8 @@ const margin = 3
 pub type Account {
   pub readonly tally: Tally,
 
-  // The sum of the allowances since the last accepted value. It stops at half a turn, since no
-  // more than that can count.
+  // The sum of the allowances since the last accepted value, and what that could hide if it was an
+  // entry. It stops at half a turn, since no more than that can count.
   pub readonly allowed: Size = 0,
 
   internal readonly aside: Aside = Aside {},
@@ -50,6 +50,24 @@ pub type OutOfRange = wheels | billed_to | total | allowed | sensors
 
 pub OutOfRange is Shown {
   fn text(self) -> Text { "a saved account can't have that value for {@name}" }
+}
+
+// Why a value that was read by eye is refused.
+pub type EntryError =
+  | negative           // One of the two numbers is.
+  | no_wheels_left     // It leaves off every wheel, or more.
+  | too_many_digits    // The remaining wheels can't show them.
+  | two_counts_behind  // At its highest, the dial was that far behind the last billed value.
+
+pub EntryError is Shown {
+  fn text(self) -> Text {
+    match self {
+      :negative => "an entry can't have a negative number"
+      :no_wheels_left => "an entry can't leave off every wheel"
+      :too_many_digits => "the remaining wheels can't show those digits"
+      :two_counts_behind => "the entry is just behind the last billed value"
+    }
+  }
 }
 
 pub fn Account.new(wheels: WheelCount, billed_to: Int, total: Size = 0) -> Account
@@ -100,6 +118,35 @@ pub fn Account.take_all_back(edit self) {
   claim @set_aside().is_empty() and identical(@tally, old @tally) and @allowed == old @allowed
 
   @aside = Aside {}
+}
+
+// Records a value that was read by eye, and returns the counts that it added. The lowest `left_off`
+// wheels weren't written down, and count as 0.
+//
+// The allowances don't limit it, so one that's well behind the last billed value is a rollover.
+pub fn Account.enter(edit self, digits: Int, left_off: Int = 0) -> Int fails EntryError
+    uses nothing {
+  if digits < 0 or left_off < 0 { fail :negative }
+  if left_off >= @tally.wheels { fail :no_wheels_left }
+  if digits >= full_turn(@tally.wheels - left_off) { fail :too_many_digits }
+
+  turn = full_turn(@tally.wheels)
+  step = 10.pow(left_off)
+  value = digits * step
+  hidden = step - 1
+
+  // Leaving wheels off can put the value behind the last billed one when the dial isn't, and that
+  // mustn't cost a turn. So the tally's rules for a step back apply to the most that the dial could
+  // have shown: one count behind adds nothing, and two are refused.
+  behind = (@tally.billed_to - value).floor_mod(turn)
+  added = if behind <= hidden + 1 {
+    0
+  } else {
+    @tally.record(value, limit: turn - 3 - hidden) catch _ { fail :two_counts_behind }
+  }
+
+  @allowed = hidden
+  added
 }
 
 // Reads the meter once, and records the reading. The allowance is the most counts that can have

@@ -28,6 +28,7 @@ pub type Account = account.Account
 pub type Visit = account.Visit
 pub type SavedAccount = account.SavedAccount
 pub type OutOfRange = account.OutOfRange
+pub type EntryError = account.EntryError
 
 // The meter's lamps and sensors. Each operation returns once its change has settled.
 pub port Optics {

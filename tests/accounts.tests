@@ -1,7 +1,7 @@
 // An account that follows a simulated meter from visit to visit.
 
 import meterwheels {
-  Account, Optics, OutOfRange, Refusal, SavedAccount, TallyError, Thresholds, read,
+  Account, EntryError, Optics, OutOfRange, Refusal, SavedAccount, TallyError, Thresholds, read,
 }
 import meterwheels/simulator { Fault, Meter }
 
@@ -262,3 +262,101 @@ test "more water than the allowance can get the wrong sensor blamed"
   expect account.set_aside().list() == [(3, 2)]
   expect account.visit(0).reading.value == 3254
 }
+
+fn after_a_burst_pipe() -> Home {
+  var home = opened_at(3100)
+  expect home.visit_at(23_254) == "over_limit(20154)"
+  home
+}
+
+test "an entry bills what the allowances wouldn't, and visits go on from it" {
+  var home = after_a_burst_pipe()
+  expect home.account.enter(23_254) == 20_154 and home.account.allowed == 0
+  expect home.visit_at(23_400) == "adds 146 []" and home.account.tally.total == 20_300
+}
+
+test "the next visit allows for the wheels that were left off, even after saving" {
+  (value, outcome) = each((23_303, "over_limit(103)"), (23_302, "adds 102 []"))
+  var home = opened_at(3100)
+  expect home.account.enter(232, left_off: 2) == 20_100
+  home.account = Account.from_saved(home.account.saved())
+  expect home.visit_at(value, allowance: 0) == outcome
+}
+
+test "an entry adds the counts across a rollover" {
+  var account = Account(6, 999_900)
+  expect account.enter(1, left_off: 3) == 1100
+  expect account.saved() == SavedAccount { ..fresh, billed_to: 1000, total: 1100, allowed: 999 }
+}
+
+test "a sensor stays aside through an entry" {
+  var home = with_a_dead_lamp()
+  expect home.visit_at(3254) == three_or_six and home.set_aside() == [(3, 2)]
+  expect home.account.enter(3254) == 154 and home.set_aside() == [(3, 2)]
+  expect home.visit_at(3400, allowance: 0) == "over_limit(146)"
+  expect home.visit_at(3400, allowance: 200) == "adds 146 [(3, 2)]"
+}
+
+test "an entry that's refused gives a reason, and changes nothing" {
+  var account = after_a_burst_pipe().account
+  expect account.enter(1_000_000) fails :too_many_digits
+  expect account.enter(-1) fails :negative
+  expect account.enter(10_000, left_off: 2) fails :too_many_digits
+  expect account.enter(0, left_off: 6) fails :no_wheels_left
+  expect account.enter(5, left_off: -1) fails :negative
+  expect account.saved() == SavedAccount { ..fresh, billed_to: 3100, allowed: 1000 }
+}
+
+test "an entry can leave off all but one wheel" {
+  var home = opened_at(3100)
+  expect home.account.enter(4, left_off: 5) == 396_900
+  expect home.visit_at(499_999, allowance: 0) == "adds 99999 []"
+}
+
+test "an entry takes no samples, and the power stays off" with Optics = Meter(6, 0) {
+  var account = Account(6, 0)
+  expect account.enter(254) == 254
+  expect Optics.sample never called and Optics.lamps_on never called
+  expect Optics.power_on never called
+}
+
+test "half a turn doesn't limit an entry, and the largest numbers don't overflow" {
+  var account = Account(9, 2, total: 1 << 56)
+  expect account.enter(Int.max_value(), left_off: 8) fails :too_many_digits
+  expect account.enter(0, left_off: Int.max_value()) fails :no_wheels_left
+  expect account.enter(Int.min_value(), left_off: Int.min_value()) fails :negative
+  expect account.enter(999_999_999) == 999_999_997
+}
+
+test "wheels that are left off never cost a turn, or bill the same water twice" {
+  billed_to = each(23_200, 23_201, 23_202, 23_254, 23_299, 23_300)
+  var home = opened_at(billed_to)
+  expect home.account.enter(232, left_off: 2) == 0
+  expect home.account.saved() == SavedAccount { ..fresh, billed_to, allowed: 99 }
+  expect home.visit_at(23_301, allowance: 0) == "adds {23_301 - billed_to} []"
+}
+
+test "an entry that's one count behind adds nothing, and two are refused, even at the rollover" {
+  (digits, left_off, highest) = each((23_254, 0, 23_254), (232, 2, 23_299), (9, 5, 999_999))
+  var account = Account(6, (highest + 1) % 1_000_000)
+  expect account.enter(digits, left_off) == 0 and account.tally.total == 0
+
+  saved = SavedAccount { ..fresh, billed_to: (highest + 2) % 1_000_000, allowed: 1000 }
+  account = Account.from_saved(saved)
+  expect account.enter(digits, left_off) fails :two_counts_behind
+  expect account.saved() == saved
+}
+
+// README.md warns of this.
+test "an entry that's further behind is billed as a rollover" {
+  (digits, left_off, added) = each((23_299, 0, 999_997), (232, 2, 999_898))
+  var account = Account(6, 23_302)
+  expect account.enter(digits, left_off) == added
+}
+
+expect EntryError.all.map(error => "{error}") == [
+  "an entry can't have a negative number",
+  "an entry can't leave off every wheel",
+  "the remaining wheels can't show those digits",
+  "the entry is just behind the last billed value",
+]
