@@ -78,6 +78,24 @@ fn PlainAccount.visit(edit self, meter: Meter, allowance: Size) -> Outcome {
   :billed(Visit { reading, added })
 }
 
+// Lists every value that the dial could have shown. It returns none for a refusal.
+fn PlainAccount.enter(edit self, digits: Int, left_off: Int) -> Int? {
+  if digits < 0 or not (0 <= left_off < @tally.wheels) { return none }
+  turn = 10.pow(@tally.wheels)
+  shown = List.filled_by(turn, value => value).filter(value => value / 10.pow(left_off) == digits)
+  entered = try shown.first()
+  last = @tally.billed_to
+  var added = 0
+  if not shown.has(last) and not shown.has((last - 1).floor_mod(turn)) {
+    if shown.has((last - 2).floor_mod(turn)) { return none }
+    while (last + added) % turn != entered { added += 1 }
+    @tally = Tally(@tally.wheels, entered, @tally.total + added) catch _ { panic("it was shown") }
+  }
+
+  @allowances = [shown.size - 1]
+  added
+}
+
 fn outcome_of(edit account: Account, take meter: Meter, allowance: Size) -> Outcome {
   with Optics = take meter { :billed(account.visit(allowance)) } catch error {
     match error {
@@ -109,6 +127,36 @@ test "it agrees with the plain version as faults come and go, and is saved each 
     expect outcome_of(edit account, meter, allowance) == plain.visit(meter, allowance)
     expect account.tally.billed_to == plain.tally.billed_to
     expect account.tally.total == plain.tally.total
+    expect account.set_aside().list()
+      == plain.aside.keys().map(((w, s)) => (Int(w), Int(s))).sorted()
+    account = Account.from_saved(account.saved())
+  }
+}
+
+test "it agrees with the plain version when entries come between visits" (seed: u32) {
+  var rng = random.new(seed)
+  wheels = rng.between(1, 3)
+  turn = 10.pow(wheels)
+  start = rng.below(turn)
+  var meter = Meter(wheels, start * 100, seed), account = Account(wheels, start)
+  var plain = PlainAccount { tally: Tally(wheels, start) }
+  meter.faults[(rng.below(wheels), rng.below(7))] = Fault.all[rng.below(Fault.all.size)]
+  for _ in 0..30 {
+    meter.water += if rng.chance(0.4) { rng.between(-300, 200) } else { rng.below(turn * 30) }
+    if rng.chance(0.5) {
+      allowance = rng.below(turn / 4)
+      expect outcome_of(edit account, meter, allowance) == plain.visit(meter, allowance)
+    } else {
+      left_off = if rng.chance(0.2) { rng.between(-1, wheels + 1) } else { rng.below(wheels) }
+      seen = meter.water.floor_div(100).floor_mod(turn) / 10.pow(max(left_off, 0))
+      digits = if rng.chance(0.2) { rng.between(-1, turn) } else { seen }
+      added: Int? = account.enter(digits, left_off) catch _ { none }
+      expect added == plain.enter(digits, left_off)
+    }
+
+    expect account.tally.billed_to == plain.tally.billed_to
+    expect account.tally.total == plain.tally.total
+    expect account.allowed == min(plain.allowances.sum(), turn / 2)
     expect account.set_aside().list()
       == plain.aside.keys().map(((w, s)) => (Int(w), Int(s))).sorted()
     account = Account.from_saved(account.saved())

@@ -99,3 +99,27 @@ test "in 160 half-years of daily visits, one dead lamp leaves no meter unbilled 
     expect unbilled_days < 30 and sets_only_bad_aside(account, meter)
   }
 }
+
+test "entries and visits in any order never bill more than the water, nor lose any" (seed: u32) {
+  var rng = random.new(seed)
+  wheels = rng.between(2, 9)
+  turn = 10.pow(wheels)
+  start = turn - 1 - rng.below(30)
+  var meter = worn(edit rng, wheels, start * 100), account = Account(wheels, start)
+  for _ in 0..50 {
+    passed = rng.below([1, 100, 20_00, turn * 25][rng.below(4)])
+    meter.water += passed
+    var hidden = 0
+    if rng.chance(0.5) {
+      expect value_read(edit account, meter, allowance: passed / 100) is not none
+    } else {
+      // A person takes a wheel that's between two digits for either.
+      seen = if rng.chance(0.5) { meter.water / 100 } else { meter.water.ceil_div(100) }
+      left_off = rng.below(wheels)
+      _ = account.enter(seen % turn / 10.pow(left_off), left_off)
+      hidden = 10.pow(left_off) - 1
+    }
+
+    expect -hidden <= start + account.tally.total - meter.water / 100 <= 1
+  }
+}
