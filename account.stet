@@ -126,6 +126,37 @@ pub fn Account.take_all_back(edit self) {
 // The allowances don't limit it, so one that's well behind the last billed value is a rollover.
 pub fn Account.enter(edit self, digits: Int, left_off: Int = 0) -> Int fails EntryError
     uses nothing {
+  spec before = old self
+  spec wheels = before.tally.wheels
+  spec counts = 10.pow(wheels)
+
+  claim if digits < 0 or left_off < 0 {
+    fails :negative
+  } else if left_off >= wheels {
+    fails :no_wheels_left
+  } else if digits * 10.pow(left_off) >= counts {
+    fails :too_many_digits
+  } else {
+    entered = digits * 10.pow(left_off)
+    passed = before.counts_to(entered)
+    most_passed = passed + 10.pow(left_off) - 1
+    if most_passed == counts - 2 {
+      fails :two_counts_behind
+    } else {
+      succeeds
+        and @allowed == 10.pow(left_off) - 1
+        and if most_passed < counts - 2 {
+          result == passed and @tally.billed_to == entered
+        } else {
+          result == 0 and @tally.billed_to == before.tally.billed_to
+        }
+    }
+  }
+
+  claim if fails { identical(self, before) }
+  claim if succeeds { @tally.total == before.tally.total + result }
+  claim @tally.wheels == wheels and @aside == before.aside
+
   if digits < 0 or left_off < 0 { fail :negative }
   if left_off >= @tally.wheels { fail :no_wheels_left }
   if digits >= full_turn(@tally.wheels - left_off) { fail :too_many_digits }

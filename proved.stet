@@ -4,7 +4,7 @@
 
 part proofs/readings, proofs/flowing, proofs/visits
 
-import ./account { Account, Visit, decode_without }
+import ./account { Account, EntryError, Visit, decode_without }
 import ./aside { Evidence, exposures_without, leave_out }
 import ./creep { Angles, could_be_misread, is_misread, most_passed, next_sector_is_creep, shows }
 import ./disk { Sector, Sensor, Tracks, Wheel, has_track, max_wheels, sectors_per_turn, slots }
@@ -394,4 +394,37 @@ pub fn visit_never_panics(edit account: Account, allowance: Size, thresholds: Th
   claim never panics
 
   account.visit(allowance, thresholds)
+}
+
+// Rules 4 and 5 for an entry. Say that a meter has been billed for some counts in all, and its dial
+// now shows another number of them, either of which may be past any number of rollovers. The dial
+// is written down truly, with any of its lowest wheels left off.
+pub fn entry_never_outruns_the_dial(edit account: Account, billed: Int, seen: Int, left_off: Int) {
+  spec turn = full_turn(old account.tally.wheels)
+  proved require 0 <= left_off < account.tally.wheels
+  proved require account.tally.billed_to == billed.floor_mod(turn)
+
+  // An edge or a bad sensor can leave the dial this far behind.
+  proved require seen >= billed - 2
+
+  spec opening = old account.tally.total - billed  // The total, less this, is what's been billed.
+  claim billed <= account.tally.total - opening <= max(billed, seen)
+  claim account.tally.billed_to == (account.tally.total - opening).floor_mod(turn)
+
+  // Unless it has come nearly a turn, all that's left unbilled is within the next visit's reach.
+  claim if billed <= seen <= billed + turn - 2 - 10.pow(left_off) {
+    seen - (account.tally.total - opening) <= account.allowed < 10.pow(left_off)
+  }
+
+  digits = seen.floor_mod(full_turn(account.tally.wheels)) / 10.pow(left_off)
+  _ = account.enter(digits, left_off) catch _ { return }
+}
+
+// No numbers make an entry panic, while the total has room for a turn.
+pub fn entry_never_panics(edit account: Account, digits: Int, left_off: Int) -> Int
+    fails EntryError {
+  proved require account.tally.total <= 1 << 62
+  claim never panics
+
+  account.enter(digits, left_off)
 }
