@@ -38,7 +38,7 @@ fn main() {
 | `decode(exposures, thresholds)` | Reads levels that you sampled yourself. It has one look at each wheel, so it **can't see movement**. |
 | `Thresholds` | The levels that mean a slot, solid disk and saturation. The defaults suit a 12-bit converter. |
 | `Tally.record(value, limit)` | Adds the water that passed since the last reading, and returns it. It fails if that's over the limit, which is half a turn of the register by default, and never more than three counts short of a whole one. |
-| `Account` | Follows one meter from visit to visit. It keeps the tally's limit for you, and sets bad sensors aside. |
+| `Account` | Follows one meter from visit to visit. It keeps the tally's limit for you, sets bad sensors aside, and takes values that were read by eye. |
 | `simulator.Meter` | A meter with play in its gears, stray light, noise and faults. |
 
 Wheel 0 is the lowest, and values are in counts of that wheel. demo/main.stet takes a meter through
@@ -84,14 +84,15 @@ not billed: distant readings fit equally well (suspects: wheel 3 sensor 1, wheel
 |-|-|
 | `Account(wheels, billed_to, total)` | Opens an account, as `Tally` opens a tally. |
 | `visit(allowance, thresholds)` | Makes one read and records it. It returns the reading and the counts added, or fails with the read's `Refusal` or the tally's `TallyError`. |
+| `enter(digits, left_off)` | Records a value that was read by eye. It returns the counts added, or fails with an `EntryError`. |
 | `tally`, `set_aside()` | Its tally, and the sensors that its reads leave out and name as suspects, as if they were saturated. |
 | `take_all_back()` | Counts every sensor again, as after a repair. |
 | `saved()`, `Account.from_saved(saved)` | Saves it as a `SavedAccount`'s six integers, and opens it again. Numbers out of range fail with `OutOfRange`. |
 
 The allowance is the most counts that can have passed since the visit before. A visit's limit is
 three more than the sum of the allowances since the last accepted value, but never over half a turn.
-A value is *within reach* if the tally would accept it with that limit, and it *fits* if the gears
-allow it with no sensor contradicted.
+After an entry, the sum starts from what that could hide. A value is *within reach* if the tally
+would accept it with that limit, and it *fits* if the gears allow it with no sensor contradicted.
 
 A visit learns from its first look, if its read gives a reading or `ambiguous`, and what it learns
 counts from the next visit.
@@ -107,8 +108,8 @@ counts from the next visit.
 - **Two sensors that go bad together** can give a wrong reading that's billed, or get a healthy
   sensor set aside. If the meter above lost sensor 1's lamp too, it would read 6,254 with no
   suspects, and only the limit would stop that.
-- **More water than the allowance** fails as `over_limit` until the allowances catch up. Past half a
-  turn they never do, and you need a new account. While a meter is out of reach, whether it's ahead
+- **More water than the allowance** fails as `over_limit` until the allowances catch up, or you make
+  an entry. Past half a turn they never catch up. While a meter is out of reach, whether it's ahead
   or ran backward, one bad sensor can get a healthy one set aside, and a wrong value billed after.
 - **A sensor that's set aside counts as bad,** even if it's been mended. It uses up the margin for
   one bad sensor, so another can give a wrong reading, and so can running water near a carry. On the
@@ -116,10 +117,60 @@ counts from the next visit.
 - A mended sensor stays aside until its wheel shows it what it missed, which on a high wheel can
   take years. So call `take_all_back` after a repair.
 
+## Entries
+When visits keep failing, someone can read the dial, and you can enter what they wrote down.
+
+```stet
+import park/meterwheels { Account, Optics }
+import park/meterwheels/simulator { Meter }
+
+fn main() {
+  // A pipe burst, and the dial shows 023,254. The reader left off the last two wheels.
+  var account = Account(6, billed_to: 3_100)
+  Console.print("the entry adds {account.enter(232, left_off: 2)}")
+
+  visit = with Optics = Meter(6, water: 23_400_00) { account.visit(allowance: 1_000) }
+  Console.print("the next visit adds {visit.added}")
+}
+```
+```text
+the entry adds 20100
+the next visit adds 200
+```
+
+Wheels that are left off count as 0, and none are unless you say so. An entry adds the counts from
+the last billed value up to the entered one, across a rollover too, whatever the allowances. Their
+sum starts again at the most that the wheels left off could hide, which is 99 here. It doesn't use
+the optics, or change which sensors are set aside.
+
+But if the dial could have shown the last billed value, or one count less, the entry adds nothing
+and that value stays. So after 023,254 was billed, 232 with two left off adds 0, and not most of a
+turn.
+
+| `EntryError` | An entry is refused, and changes nothing, if |
+|-|-|
+| `negative` | either number is negative |
+| `no_wheels_left` | it leaves off every wheel, or more |
+| `too_many_digits` | the remaining wheels can't show the digits |
+| `two_counts_behind` | the most that the dial could have shown is two counts behind the last billed value |
+
+### What an entry can't do
+- **It believes what you enter, and can't be undone.** A value that's any further behind is billed
+  as a rollover, for up to nearly a whole turn. A slip of the pen can do that, as can forgetting
+  `left_off`, an old note that's entered after later visits, a meter that ran backward or was
+  replaced, or an earlier bill that was too high. So **check what it returns before you save the
+  account.** A value that's too high is billed too, and visits fail until the meter catches up.
+- It can't see a whole turn of the register. Nor can it see so nearly a turn that the dial looks as
+  if it hasn't moved, which with five of six wheels left off can be as little as 900,000 counts.
+- Water that the wheels left off hide isn't billed until a later visit or entry shows it. Until a
+  visit is accepted, they also widen the reach, which makes a bad sensor harder to single out.
+- It doesn't take back a healthy sensor that was blamed while the meter was out of reach. Call
+  `take_all_back` if you suspect that.
+
 ## Firmware
 `read` and accounts build into firmware that has no C library. firmware/meter.stet exports a
-function that reads, and one that opens a saved account, visits and saves it again. It's a model for
-your own.
+function that reads, and two that open a saved account, make a visit or an entry, and save it again.
+It's a model for your own.
 
 ```sh
 stet build --lib c --freestanding firmware/meter.stet -o tmp/firmware
@@ -212,6 +263,17 @@ third uses misfit.stet's count of contradicted sensors.
 - A saved account opens again just as it was, while its total is no more than 2^56, and no answer
   from the optics makes a visit to it panic. No numbers make `from_saved` panic.
 
+**Entries**
+- An entry is refused, adds counts and starts the allowances again just as "Entries" says. It uses
+  no port, so it takes no samples and leaves the power off.
+- One that's refused changes nothing. Any other adds to the total just what it returns, and none
+  changes which sensors are set aside.
+- If the dial is written down truly, and is no more than two counts behind what's been billed, an
+  entry never bills past it, however many wheels are left off. If the dial isn't behind, what stays
+  unbilled is no more than those wheels could hide, and the next visit allows for it. That last
+  part assumes that the water, plus what they could hide, is at least three counts short of a turn.
+- No numbers make an entry panic, while the total is no more than 2^62.
+
 ## What's only tested
 - Which sensors are named as suspects. On a still meter, healthy sensors give none. With one bad
   sensor, a refusal names it, and the simulator has six kinds of fault to try that on. The search's
@@ -226,7 +288,7 @@ third uses misfit.stet's count of contradicted sensors.
   no meter unbilled for a month. Accounts are also compared with a plain version of their rules.
 - That running water doesn't get a healthy meter's sensors set aside.
 - That each saved number is refused when it's out of range.
-- That `read` and accounts build into firmware. test/firmware.sh makes that build in
+- That `read`, visits and entries build into firmware. test/firmware.sh makes that build in
   `stet test --scripts`.
 - The wording of refusals and errors.
 
