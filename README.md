@@ -107,10 +107,12 @@ counts from the next visit.
   1 bad. Each refusal widens the reach, so visit often, and keep allowances no larger than you need.
 - **Two sensors that go bad together** can give a wrong reading that's billed, or get a healthy
   sensor set aside. If the meter above lost sensor 1's lamp too, it would read 6,254 with no
-  suspects, and only the limit would stop that.
+  suspects. The limit only delays that bill, since each visit that fails widens it.
 - **More water than the allowance** fails as `over_limit` until the allowances catch up, or you make
-  an entry. Past half a turn they never catch up. While a meter is out of reach, whether it's ahead
-  or ran backward, one bad sensor can get a healthy one set aside, and a wrong value billed after.
+  an entry. Past half a turn they never catch up, so make an entry before the register comes round
+  and a whole turn goes unbilled.
+- **One bad sensor can get a healthy one set aside,** and a wrong value billed, while the water runs
+  or the meter is out of reach, whether it's ahead or ran backward.
 - **A sensor that's set aside counts as bad,** even if it's been mended. It uses up the margin for
   one bad sensor, so another can give a wrong reading, and so can running water near a carry. On the
   lowest wheel it can hide movement. Several on one wheel can have it refused at some digits.
@@ -160,6 +162,7 @@ turn.
   `left_off`, an old note that's entered after later visits, a meter that ran backward or was
   replaced, or an earlier bill that was too high. So **check what it returns before you save the
   account.** A value that's too high is billed too, and visits fail until the meter catches up.
+- It doesn't resolve half-turned digits. With worn gears, a meter at 024,000 can look like 023,000.
 - It can't see a whole turn of the register. Nor can it see so nearly a turn that the dial looks as
   if it hasn't moved, which with five of six wheels left off can be as little as 900,000 counts.
 - Water that the wheels left off hide isn't billed until a later visit or entry shows it. Until a
@@ -203,26 +206,29 @@ suspects.
 ## What's proved
 These hold for one to nine wheels and any thresholds, and proved.stet states the main ones.
 
+Every rule about a *meter* assumes the one in mechanism.stet, and no proof can show that your
+hardware is like it. It has the disk in disk.stet, play of up to a fifth of a digit, beams a
+twentieth of a digit wide, and one position for each wheel during its own three samples. A sensor is
+*healthy* if it's past the threshold whenever a slot or solid disk fills its beam, in stray light
+that holds still and leaves room for the lamp.
+
+"One bad sensor" means one on the whole meter. **Nothing is proved about a reading's accuracy if a
+sensor is bad while the water runs.**
+
 **Readings**, by `decode`
 - A still meter with healthy sensors is always read, as the value just before or just after its
   lowest wheel's position. That covers every point of a carry or a rollover, and any mix of play.
 - Whatever levels one bad sensor gives, a still meter is refused, or read within one count of the
   last value that the lowest wheel reached. So 125.85 reads as 124, 125 or 126. If that sensor gives
   no clear verdict, as when it's saturated or stuck half lit, the read isn't refused.
-- For any levels at all, a reading is a value that contradicts the fewest sensors, and any other
-  that does is one count later. `decode` refuses if two distant values tie, on whichever wheel they
-  differ, or if a wheel has no sensor that's clearly lit or none that's clearly dark. It refuses
-  nothing else.
+- For any levels at all, a reading is the value that contradicts the fewest sensors, as misfit.stet
+  counts them. If two neighboring values tie, it's the earlier.
+- `decode` refuses if values more than a count apart tie for that, or if a wheel has no sensor
+  that's clearly lit or none that's clearly dark. It refuses nothing else.
 - A sensor only counts as seeing a slot, or solid disk, if that holds against both dark samples,
   and the stray light held still and left room for the lamp.
 
-The first two assume the meter in mechanism.stet: play of up to a fifth of a digit, beams a
-twentieth of a digit wide, and one position for each wheel during its own three samples. A sensor is
-healthy if it's past the threshold whenever a slot or solid disk fills its beam, in stray light that
-holds still and leaves room for the lamp. No proof can show that your hardware is like that. The
-third uses misfit.stet's count of contradicted sensors.
-
-**The burst**, unless a panic or a limit cuts it short
+**The burst**, unless a panic, or a limit on the job, cuts it short
 - A read switches the power on once and off once, and only samples or lights a wheel in between. It
   takes at most three samples for each wheel and three more, lights one wheel at a time, and leaves
   none lit, even if a sample fails. A failed sample never leads to a reading.
@@ -238,28 +244,32 @@ third uses misfit.stet's count of contradicted sensors.
 - No levels make `decode` or `read` panic. `decode` always ends, and never uses the heap.
 
 **Billing**
+
+A tally sees only the register, so **whole turns since the last accepted value go unbilled, with no
+error.** The same goes for visits and entries.
 - A tally adds exactly the water between two values, across a rollover too, provided that it's
-  within the limit. It rejects more than that, and then changes nothing. The exception is a turn
-  less one count, which it takes for a step back.
-- It never goes back, and a value one or two counts behind adds nothing. Nor does one that's further
-  behind, unless the limit reaches round the register to it. Within those bounds the total follows
-  the furthest reading so far, so errors don't add up.
+  within the limit. It rejects a value that's further on, and then changes nothing. The exception is
+  a turn less one count, which it takes for a step back.
+- The total never goes down, and a value one or two counts behind adds nothing. Nor does one that's
+  further behind, unless it could be a rollover within the limit. Apart from that, the total follows
+  the furthest accepted reading, so errors don't add up.
 - Whatever the limit, a tally that starts right never gets more than a count ahead of the water,
-  even if a different sensor is bad at each read. This assumes the meter in mechanism.stet, that it
-  stands still during each read, and that it doesn't run backward.
+  even with one bad sensor, which may be a different one at each read. This assumes that the meter
+  stands still during each read, and doesn't run backward.
 
 **Accounts**
 - A visit makes one burst, just as a read does, and judges its levels as `read` would if the sensors
   that are set aside were saturated at both looks. With none set aside, it reads as `read` does.
-- It accepts just the readings that are within reach, and adds the counts up to them. One that fails
-  bills nothing, and its allowance is kept for the next.
+- It accepts just the readings that are within reach, and adds the counts up to them, or nothing for
+  one count back. A visit that fails bills nothing, and its allowance is kept for the next, up to
+  half a turn in all.
 - It sets a sensor aside, and takes one back, just when "Accounts" says. Taking them all back by
   hand changes nothing else.
 - If a still meter is within reach, with at most one bad sensor besides those set aside, a visit
   sets no healthy sensor aside. A meter that's between two values is within reach if both are.
 - If every bad sensor is set aside, however many there are, a still meter is refused, or read within
-  one count of the last value that the lowest wheel reached. This and the one before assume the
-  meter in mechanism.stet.
+  one count of the last value that the lowest wheel reached. But while a sensor is aside, even a
+  mended one, one more bad sensor can give a wrong reading.
 - A saved account opens again just as it was, while its total is no more than 2^56, and no answer
   from the optics makes a visit to it panic. No numbers make `from_saved` panic.
 
@@ -268,10 +278,12 @@ third uses misfit.stet's count of contradicted sensors.
   no port, so it takes no samples and leaves the power off.
 - One that's refused changes nothing. Any other adds to the total just what it returns, and none
   changes which sensors are set aside.
-- If the dial is written down truly, and is no more than two counts behind what's been billed, an
-  entry never bills past it, however many wheels are left off. If the dial isn't behind, what stays
-  unbilled is no more than those wheels could hide, and the next visit allows for it. That last
-  part assumes that the water, plus what they could hide, is at least three counts short of a turn.
+- An entry of the meter's true value never bills past it, however many wheels are left off, provided
+  that the value is no more than two counts behind what's been billed. Nothing checks that a person
+  read the half-turned digits right.
+- If that value isn't behind at all, what stays unbilled is no more than the wheels left off could
+  hide, and the next visit allows for it. This assumes that the new water, plus what they could
+  hide, is at least three counts short of a turn.
 - No numbers make an entry panic, while the total is no more than 2^62.
 
 ## What's only tested
@@ -323,7 +335,7 @@ time, as are the simulator's sums.
   to it, so **keep the limit well short of a whole turn.**
 - The limit runs from the last value that was accepted. If you don't raise it after `record` fails,
   later readings fail too, until the register comes round and a whole turn goes unbilled. An account
-  raises it for you.
+  raises it for you, but only to half a turn.
 - If your `Optics` panics, or a limit stops the job, the burst is cut short with the power and
   perhaps a wheel's lamps still on. If your program carries on after that, hold a value whose
   `cleanup` switches everything off, as tests/stopping.tests does.
