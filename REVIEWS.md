@@ -62,3 +62,64 @@ otherwise. (3, 2) is wheel 3's sensor 2. Play and flow are the simulator's.
    with a limit of 1,000,000 adds 999,997.
 8. **A panic in the caller's `Optics` leaves the power on,** unless the caller has a cleanup. I only
    ran the project's own test of that cleanup.
+
+## 2027-01-09, a second review, at 84ba423
+
+**I found two small bugs, where the program does what README.md says it doesn't.** Both keep to the
+rules in NOTES.md, and take unusual input. I found no wrong answer within those rules' limits. The
+meters are as in the review above.
+
+### What I tried
+All of it was from callers outside the package, where the review above hadn't looked.
+- The ticket's cases 1 to 6, and entries of the largest and smallest integers. They match.
+- 2 million still meters with random thresholds, noise of up to 999 and the most stray light that
+  leaves room for the lamp, healthy and then with one fault. No healthy meter was refused or had a
+  suspect, and no reading was off by more than a count. Every refusal named the bad sensor, except
+  79 as `moving`, which README allows.
+- 30,000 accounts of one to nine wheels for 200 days, with one sensor whose fault comes, goes and
+  changes kind, unanswered samples, true entries and `take_all_back`. No bill was off by more than a
+  count, and no healthy sensor was set aside.
+- Healthy meters in fast and backward flow, with a tap that opens or shuts during the burst, and
+  with a surge. Then dim lamps, and a flash of light during one sample.
+- A panic, and a hang that a CPU limit stops, at each of a visit's 21 samples. README's cleanup left
+  everything off each time.
+- 300,000 firmware visits, most with garbage levels or lost samples. The optimized and `--dev`
+  builds agree, with and without the C startup code that picks vector instructions. The firmware
+  also builds for aarch64, but I didn't run that.
+- `stet prove deps` in an importer, which passes. README's speeds, which hold within about twice.
+
+### Bugs, worst first
+1. **After an entry that's far too high, a visit bills more for no water.**
+   - Input: four wheels, opened at 1,100, with the meter at 1,254. Enter 7254, taking the 1 for a 7,
+     which adds 6,154. Then make four visits.
+   - Right answer: they all fail. README says of a value that's too high that "visits fail until the
+     meter catches up", and the meter hasn't moved.
+   - It did: three fail as `over_limit(4000)`, and the fourth adds 4,000 with no suspects. The total
+     is 10,154 for 154 of water. With six wheels, opened at 003,100 and standing at 023,254, an
+     entry of 923254 has the 100th visit add 100,000. Gap 2 above asks about the rule behind this.
+2. **Running water gets a healthy meter's sensor set aside.**
+   - Input: opened at 023,900 with no faults, and one visit with an allowance of 2,000. The meter is
+     at 024,001.20 with a flow of -20, which is about four counts a burst backward. Or it's at
+     023,994.35 with a flow of 53, which is about eleven forward.
+   - Right answer: nothing is set aside. README lists as tested "that running water doesn't get a
+     healthy meter's sensors set aside", with no limit on the flow. It warns that such flow can
+     spoil a reading, but of a healthy sensor being set aside only when another is bad.
+   - It did: the first is refused as `ambiguous`, and sets (3, 2) aside. The second reads 024,994,
+     adds 1,094 and sets (3, 5) aside. I saw none at flows from -10 to 50.
+
+### More gaps for the owner to decide, worst first
+1. **A surge of a third of a count can misread a healthy meter by a thousand.** With play of 20 at
+   023,998.96, and 0.31 of a count passing just after the eighth sample, `read` gives 024,999 and
+   names the healthy (3, 5). README names uneven flow, but not how little it takes. With no play,
+   no surge of under 0.7 of a count did it at that carry.
+2. **A flash of light can misread a still, healthy meter by thousands.** At 021,254, add 400, 800
+   and so on up to 2,800 to wheel 3's sensors 0 to 6, in its lit sample alone. `read` gives 023,254,
+   and names (3, 2) and (3, 5). An even flash never misread. Should a reading that contradicts one
+   sensor and doubts another on the same wheel be billed?
+3. **An entry that's made a few days late can leave a healthy meter unbilled for weeks.** Opened at
+   003,100, a visit fails at 023,254, where the dial is read. Four more fail as 800 counts pass each
+   day. An entry of 23254 then drops those days' allowances, as the ticket says, and the next 15
+   visits fail too. No water is lost. Should an entry say how much can have passed since?
+4. **A damaged save is billed if its numbers are in range.** Opened at 003,100, with the meter at
+   003,254. With one bit of `billed_to` cleared, making 1,052, the third visit adds 2,202 for 154 of
+   water. Should README tell firmware to keep a checksum?
