@@ -354,6 +354,23 @@ test "an entry that's further behind is billed as a rollover" {
   expect account.enter(digits, left_off) == added
 }
 
+test "an entry that's a little behind is refused, as is one that forgets the wheels left off" {
+  (digits, left_off) = each((23_252, 0), (23_251, 0), (23_000, 0), (233, 0), (231, 2))
+  var account = Account(6, 23_254)
+  expect account.enter(digits, left_off) fails
+  expect account.saved() == SavedAccount { ..fresh, billed_to: 23_254 }
+  expect account.enter(23_253) == 0 and account.enter(232, left_off: 2) == 0
+}
+
+test "an entry that's far too high is refused, and visits bill just the water" {
+  var home = Home { meter: Meter(4, 0), account: Account(4, 1100) }
+  expect home.account.enter(7254) fails
+  expect home.visit_at(1254) == "adds 154 []"
+  expect home.account.enter(6254) fails
+  for _ in 0..6 { expect home.visit_at(1254) == "adds 0 []" }
+  expect home.account.tally.total == 154
+}
+
 expect EntryError.all.map(error => "{error}") == [
   "an entry can't have a negative number",
   "an entry can't leave off every wheel",
