@@ -32,6 +32,11 @@ pub type Account {
     and @allowed <= half_turn(@tally.wheels)
     and @aside.is_possible(@tally.wheels)
 
+  // Any more at once could as well be a smaller step back, for which no water passed.
+  claim every pub method {
+    @tally.total - old @tally.total <= half_turn(old @tally.wheels)
+  }
+
 // A visit's reading, and the counts that it added to the total.
 pub data Visit { reading: Reading, added: Int }
 

@@ -404,8 +404,9 @@ pub fn entry_never_outruns_the_dial(edit account: Account, billed: Int, seen: In
   proved require 0 <= left_off < account.tally.wheels
   proved require account.tally.billed_to == billed.floor_mod(turn)
 
-  // An edge or a bad sensor can leave the dial this far behind.
-  proved require seen >= billed - 2
+  // Backflow, an old note or a bill that was too high can leave what's entered well behind.
+  spec entered = seen - seen.floor_mod(10.pow(left_off))
+  proved require entered >= billed - turn / 2
 
   spec opening = old account.tally.total - billed  // The total, less this, is what's been billed.
   claim billed <= account.tally.total - opening <= max(billed, seen)
@@ -417,6 +418,19 @@ pub fn entry_never_outruns_the_dial(edit account: Account, billed: Int, seen: In
   }
 
   digits = seen.floor_mod(full_turn(account.tally.wheels)) / 10.pow(left_off)
+  _ = account.enter(digits, left_off) catch _ { return }
+}
+
+// Rule 5 after a slip of the pen. Whatever is entered, a meter that's still somewhere in the water
+// that it billed looks more than half a turn on, where no allowance reaches. So no visit takes it
+// for a rollover.
+pub fn entered_water_is_not_billed_again(edit account: Account, digits: Int, left_off: Int) {
+  spec before = old account.tally
+  spec turn = full_turn(before.wheels)
+  claim every passed in 0..account.tally.total - before.total {
+    account.counts_to((before.billed_to + passed) % turn) > turn / 2
+  }
+
   _ = account.enter(digits, left_off) catch _ { return }
 }
 
