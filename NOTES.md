@@ -1,12 +1,7 @@
 # Notes
 
 ## Open questions about the spec
-- **Is an entry that's just behind the last billed value handled as you want?** As the ticket is
-  written, 232 with two wheels left off, after 023,254 was billed, would add 999,946 though no water
-  passed. That breaks rule 5, so such an entry adds nothing, or is refused. "Entries" has the rule.
-- **Should an entry that's further behind be refused too?** It's billed as a rollover, as the ticket
-  says, so a slip of the pen, a meter that ran backward or an earlier bill that was too high costs
-  most of a turn. Only a limit could stop that, and the ticket gives none.
+None.
 
 ## Rules that must always hold
 1. With healthy sensors, my meter is always read while it stands still, as the value just before or
@@ -34,9 +29,10 @@
 10. A refused read bills nothing, even when it shows which sensor is bad.
 11. An entry that's refused changes nothing.
 12. An entry adds to the total just what it returns, and never changes which sensors are set aside.
+13. No entry adds half a turn or more.
 
 Rules 1 to 7 apply to an account's visit too, where a sensor counts as bad while it's set aside.
-Rules 4 and 5 apply to an entry, for any value that its dial could have shown.
+Rules 4 and 5 apply to an entry that's accepted, for any value that its dial could have shown.
 
 ## Other rules
 - Each wheel has seven sensors, though two bad ones can then give a wrong reading.
@@ -92,13 +88,13 @@ Rules 4 and 5 apply to an entry, for any value that its dial could have shown.
 - An entry gives the digits that were read by eye, and how many of the lowest wheels were left off,
   which is none by default. Those wheels count as 0. It uses neither the lamps nor the power.
 - It adds the counts from the last billed value up to the entered one, across a rollover too, and
-  returns them. Neither the allowances nor half a turn limit it. Visits go on from that value.
+  returns them. The allowances don't limit it. Visits go on from that value.
 - The sum of the allowances starts again at the most that the wheels left off could hide: 0, 9, 99
   and so on.
 - It's refused if either number is negative, if it leaves off every wheel or more, or if the
   remaining wheels can't show the digits.
 - By rule 5, an entry adds nothing if its dial could have shown the last billed value, or one count
   less. The last billed value then stays, and the sum of the allowances starts again as above.
-- Also by rule 5, it's refused if the most that its dial could have shown is two counts behind the
-  last billed value. So 232 with two left off adds nothing after 023,200 to 023,300, is refused
-  after 023,301, and is a rollover after 023,302.
+- Any other is refused if it would add half a turn or more, which comes after the other reasons. So
+  232 with two left off adds nothing after 023,200 to 023,300, and is refused after 023,301. Water
+  of half a turn or more has to be entered in steps.

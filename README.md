@@ -143,25 +143,27 @@ the next visit adds 200
 Wheels that are left off count as 0, and none are unless you say so. An entry adds the counts from
 the last billed value up to the entered one, across a rollover too, whatever the allowances. Their
 sum starts again at the most that the wheels left off could hide, which is 99 here. It doesn't use
-the optics, or change which sensors are set aside.
+the optics, or change which sensors are set aside. It has to add less than half a turn of the
+register, so if more water really passed, enter it in steps.
 
 But if the dial could have shown the last billed value, or one count less, the entry adds nothing
-and that value stays. So after 023,254 was billed, 232 with two left off adds 0, and not most of a
-turn.
+and that value stays. So after 023,254 was billed, 232 with two left off adds 0.
 
 | `EntryError` | An entry is refused, and changes nothing, if |
 |-|-|
 | `negative` | either number is negative |
 | `no_wheels_left` | it leaves off every wheel, or more |
 | `too_many_digits` | the remaining wheels can't show the digits |
-| `two_counts_behind` | the most that the dial could have shown is two counts behind the last billed value |
+| `half_a_turn` | it would add half a turn or more, as one that's behind the last billed value would |
 
 ### What an entry can't do
-- **It believes what you enter, and can't be undone.** A value that's any further behind is billed
-  as a rollover, for up to nearly a whole turn. A slip of the pen can do that, as can forgetting
-  `left_off`, an old note that's entered after later visits, a meter that ran backward or was
-  replaced, or an earlier bill that was too high. So **check what it returns before you save the
-  account.** A value that's too high is billed too, and visits fail until the meter catches up.
+- **It believes any value that's less than half a turn on, and can't be undone.** A slip of the pen
+  that's too high is billed, and so is a value that's over half a turn behind, which looks like a
+  rollover. Forgetting `left_off` can do that: after 923,254, an entry of 9233 adds 85,979. So
+  **check what it returns before you save the account.**
+- After a value that's too high, visits and true entries fail until the meter catches up. But if the
+  account gets half a turn or more ahead of the meter, as two wrong entries can put it, the meter
+  looks as if it has rolled over, and a visit bills more.
 - It doesn't resolve half-turned digits. With worn gears, a meter at 024,000 can look like 023,000.
 - It can't see a whole turn of the register. Nor can it see so nearly a turn that the dial looks as
   if it hasn't moved, which with five of six wheels left off can be as little as 900,000 counts.
@@ -278,12 +280,13 @@ error.** The same goes for visits and entries.
   no port, so it takes no samples and leaves the power off.
 - One that's refused changes nothing. Any other adds to the total just what it returns, and none
   changes which sensors are set aside.
+- No entry adds half a turn or more. Whatever is entered, a meter that's still somewhere in the
+  water that this entry billed is more than half a turn on, where no allowance reaches.
 - An entry of the meter's true value never bills past it, however many wheels are left off, provided
-  that the value is no more than two counts behind what's been billed. Nothing checks that a person
-  read the half-turned digits right.
-- If that value isn't behind at all, what stays unbilled is no more than the wheels left off could
-  hide, and the next visit allows for it. This assumes that the new water, plus what they could
-  hide, is at least three counts short of a turn.
+  that what's entered is no more than half a turn behind what's been billed. Nothing checks that a
+  person read the half-turned digits right.
+- If the meter isn't behind at all, and what's entered is less than half a turn on, what stays
+  unbilled is no more than the wheels left off could hide, and the next visit allows for it.
 - No numbers make an entry panic, while the total is no more than 2^62.
 
 ## What's only tested

@@ -87,8 +87,8 @@ fn PlainAccount.enter(edit self, digits: Int, left_off: Int) -> Int? {
   last = @tally.billed_to
   var added = 0
   if not shown.has(last) and not shown.has((last - 1).floor_mod(turn)) {
-    if shown.has((last - 2).floor_mod(turn)) { return none }
     while (last + added) % turn != entered { added += 1 }
+    if 2 * added >= turn { return none }
     @tally = Tally(@tally.wheels, entered, @tally.total + added) catch _ { panic("it was shown") }
   }
 

@@ -412,8 +412,9 @@ pub fn entry_never_outruns_the_dial(edit account: Account, billed: Int, seen: In
   claim billed <= account.tally.total - opening <= max(billed, seen)
   claim account.tally.billed_to == (account.tally.total - opening).floor_mod(turn)
 
-  // Unless it has come nearly a turn, all that's left unbilled is within the next visit's reach.
-  claim if billed <= seen <= billed + turn - 2 - 10.pow(left_off) {
+  // Unless that's half a turn on or more, all that's left unbilled is within the next visit's
+  // reach.
+  claim if billed <= seen and entered < billed + turn / 2 {
     seen - (account.tally.total - opening) <= account.allowed < 10.pow(left_off)
   }
 

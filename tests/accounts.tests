@@ -320,12 +320,23 @@ test "an entry takes no samples, and the power stays off" with Optics = Meter(6,
   expect Optics.power_on never called
 }
 
-test "half a turn doesn't limit an entry, and the largest numbers don't overflow" {
+test "an entry adds less than half a turn, so more has to be entered in steps" {
+  var account = Account(6, 999_900)
+  expect account.enter(499_900) fails :half_a_turn
+  expect account.enter(499_899) == 499_999 and account.enter(600_000) == 100_101
+
+  account = Account(6, 3100)
+  expect account.enter(6, left_off: 5) fails :half_a_turn
+  expect account.enter(5, left_off: 5) == 496_900
+}
+
+test "the largest numbers don't overflow an entry" {
   var account = Account(9, 2, total: 1 << 56)
   expect account.enter(Int.max_value(), left_off: 8) fails :too_many_digits
   expect account.enter(0, left_off: Int.max_value()) fails :no_wheels_left
   expect account.enter(Int.min_value(), left_off: Int.min_value()) fails :negative
-  expect account.enter(999_999_999) == 999_999_997
+  expect account.enter(999_999_999) fails :half_a_turn
+  expect account.enter(500_000_001) == 499_999_999
 }
 
 test "wheels that are left off never cost a turn, or bill the same water twice" {
@@ -343,37 +354,45 @@ test "an entry that's one count behind adds nothing, and two are refused, even a
 
   saved = SavedAccount { ..fresh, billed_to: (highest + 2) % 1_000_000, allowed: 1000 }
   account = Account.from_saved(saved)
-  expect account.enter(digits, left_off) fails :two_counts_behind
+  expect account.enter(digits, left_off) fails :half_a_turn
   expect account.saved() == saved
 }
 
-// README.md warns of this.
-test "an entry that's further behind is billed as a rollover" {
-  (digits, left_off, added) = each((23_299, 0, 999_997), (232, 2, 999_898))
+test "so is an entry that's further behind" {
+  (digits, left_off) = each((23_299, 0), (232, 2))
   var account = Account(6, 23_302)
-  expect account.enter(digits, left_off) == added
+  expect account.enter(digits, left_off) fails :half_a_turn
 }
 
 test "an entry that's a little behind is refused, as is one that forgets the wheels left off" {
   (digits, left_off) = each((23_252, 0), (23_251, 0), (23_000, 0), (233, 0), (231, 2))
   var account = Account(6, 23_254)
-  expect account.enter(digits, left_off) fails
+  expect account.enter(digits, left_off) fails :half_a_turn
   expect account.saved() == SavedAccount { ..fresh, billed_to: 23_254 }
   expect account.enter(23_253) == 0 and account.enter(232, left_off: 2) == 0
 }
 
 test "an entry that's far too high is refused, and visits bill just the water" {
   var home = Home { meter: Meter(4, 0), account: Account(4, 1100) }
-  expect home.account.enter(7254) fails
+  expect home.account.enter(7254) fails :half_a_turn
   expect home.visit_at(1254) == "adds 154 []"
-  expect home.account.enter(6254) fails
+  expect home.account.enter(6254) fails :half_a_turn
   for _ in 0..6 { expect home.visit_at(1254) == "adds 0 []" }
   expect home.account.tally.total == 154
+}
+
+// README.md warns of this.
+test "entries that come to half a turn too much are billed, and then a visit bills more" {
+  var home = Home { meter: Meter(4, 0), account: Account(4, 1254) }
+  expect home.account.enter(4254) == 3000
+  expect home.visit_at(1254, allowance: 5000) == "over_limit(7000)"
+  expect home.account.enter(7254) == 3000
+  expect home.visit_at(1254, allowance: 5000) == "adds 4000 []"
 }
 
 expect EntryError.all.map(error => "{error}") == [
   "an entry can't have a negative number",
   "an entry can't leave off every wheel",
   "the remaining wheels can't show those digits",
-  "the entry is just behind the last billed value",
+  "the entry is behind the last billed value, or half a turn or more ahead",
 ]
