@@ -1,7 +1,8 @@
 // An account that follows a simulated meter from visit to visit.
 
 import meterwheels {
-  Account, EntryError, Optics, OutOfRange, Refusal, SavedAccount, TallyError, Thresholds, read,
+  Account, EntryError, Levels, Optics, OutOfRange, Refusal, SavedAccount, TallyError, Thresholds,
+  Wheel, read,
 }
 import meterwheels/simulator { Fault, Meter }
 
@@ -244,6 +245,57 @@ test "a sensor that's set aside is left out of the second look too" {
   // The wheel reaches 7, which without that lamp would look as much like a 1.
   home.meter.flow = 5
   expect home.visit_at(6) == "adds 6 [(0, 0)]"
+}
+
+test "running water and a dead lamp bill nothing, until a visit with the water stopped" {
+  var home = opened_at(23_900)
+  home.meter.faults[(0, 2)] = :dead_lamp
+  home.meter.water = 23_996_68
+  home.meter.flow = 30
+  with Optics = edit home.meter { expect home.account.visit(2000) fails }
+  expect home.account.tally.total == 0
+
+  home.meter.flow = 0
+  expect home.visit_at(24_004, allowance: 0).starts_with("adds 104 ") and home.set_aside() == []
+}
+
+// A meter with an uneven flash of light on wheel 3, during its lit sample alone.
+type Flashed { meter: Meter, lit_wheel: Wheel? = none }
+
+Flashed is Optics {
+  fn power_on(edit self) {
+    with Optics = edit @meter { Optics.power_on() }
+  }
+
+  fn power_off(edit self) {
+    with Optics = edit @meter { Optics.power_off() }
+  }
+
+  fn lamps_on(edit self, wheel: Wheel) {
+    @lit_wheel = wheel
+    with Optics = edit @meter { Optics.lamps_on(wheel) }
+  }
+
+  fn lamps_off(edit self, wheel: Wheel) {
+    @lit_wheel = none
+    with Optics = edit @meter { Optics.lamps_off(wheel) }
+  }
+
+  fn sample(edit self, wheel: Wheel) -> Levels? {
+    var levels = try with Optics = edit @meter { Optics.sample(wheel) }
+    if @lit_wheel == 3 {
+      for sensor in 0..7 { levels[sensor] += u16(400 * (sensor + 1)) }
+    }
+
+    levels
+  }
+}
+
+test "a flash of light bills nothing, and the next visit bills the water" {
+  var home = opened_at(21_100)
+  with Optics = Flashed { meter: Meter(6, 21_254_00) } { expect home.account.visit(3000) fails }
+  expect home.account.tally.total == 0
+  expect home.visit_at(21_254, allowance: 0).starts_with("adds 154 ")
 }
 
 // README.md warns of each of these.
