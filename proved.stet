@@ -319,6 +319,22 @@ pub proof fn bad_sensors_set_aside_cost_one_count(
   }
 }
 
+// Rule 14. Whatever the sensors, the light and the water do, a visit only ever moves the bill to a
+// value that fits its first look, leaving out the sensors that were already set aside.
+pub fn billed_value_fits(
+  edit account: Account,
+  exposures: [Exposure],
+  second_look: Exposure,
+  thresholds: Thresholds,
+) {
+  proved require exposures.size == account.tally.wheels
+
+  spec views = views_of(exposures_without((old account).set_aside(), exposures), thresholds)
+  claim identical(account.tally, old account.tally) or misfit(views, account.tally.billed_to) == 0
+
+  _ = account.settle(exposures, second_look, thresholds) catch _ { return }
+}
+
 // With nothing set aside, a visit's read is `read`'s, so rules 1 to 3 carry over.
 pub proof fn nothing_set_aside_changes_nothing(
   set_aside: Suspects,
