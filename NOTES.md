@@ -49,7 +49,7 @@ Rules 4 and 5 apply to an entry that's accepted, for any value that its dial cou
   between its two dark samples.
 - A half-lit sensor is a suspect unless the edge of a slot explains it. When distant readings tie,
   every half-lit sensor is one.
-- A reading that has suspects can still be billed.
+- A reading that has suspects can still be billed, but by a visit only if its value fits.
 - A lower reading is a rollover, and not a meter that ran backward, if that means no more water than
   the caller's limit.
 - After a meter runs backward, a tally bills nothing until the register passes the value that was
@@ -70,11 +70,13 @@ Rules 4 and 5 apply to an entry that's accepted, for any value that its dial cou
 - A visit makes one read, in which sensors that are set aside are treated as saturated at both
   looks. It records the reading with its limit, or fails with the read's refusal or the tally's
   error.
+- A value *fits* if the gears allow it with no sensor contradicted in the first look, leaving out
+  those that were already set aside. A reading that doesn't fit is refused as `contradicted`, with
+  its suspects, ahead of `over_limit`. That goes for one that would add nothing too.
 - A visit learns only if its read gives a reading or `ambiguous`. It judges the first look, without
   the sensors already set aside. What it learns counts from the next visit, even if this one fails.
-- A value *fits* if the gears allow it with no sensor contradicted. A sensor is set aside if no
-  value fits, within reach or not; with it left out too, some value within reach fits, and that's
-  true of no other sensor; and each such value ends in 1 to 7.
+- A sensor is set aside if no value fits, within reach or not; with it left out too, some value
+  within reach fits, and that's true of no other sensor; and each such value ends in 1 to 7.
 - A sensor is taken back when it clearly sees what it missed, a slot or solid disk, and with it
   counted again some value within reach fits. Taking them all back by hand changes nothing else.
 - A value that's one count behind the last is accepted, and adds nothing. So it's within reach, and

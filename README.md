@@ -83,7 +83,7 @@ not billed: distant readings fit equally well (suspects: wheel 3 sensor 1, wheel
 | Name | What it does |
 |-|-|
 | `Account(wheels, billed_to, total)` | Opens an account, as `Tally` opens a tally. |
-| `visit(allowance, thresholds)` | Makes one read and records it. It returns the reading and the counts added, or fails with the read's `Refusal` or the tally's `TallyError`. |
+| `visit(allowance, thresholds)` | Makes one read, and records it if its value fits. It returns the reading and the counts added, or fails with a `Refusal` or the tally's `TallyError`. |
 | `enter(digits, left_off)` | Records a value that was read by eye. It returns the counts added, or fails with an `EntryError`. |
 | `tally`, `set_aside()` | Its tally, and the sensors that its reads leave out and name as suspects, as if they were saturated. |
 | `take_all_back()` | Counts every sensor again, as after a repair. |
@@ -92,7 +92,12 @@ not billed: distant readings fit equally well (suspects: wheel 3 sensor 1, wheel
 The allowance is the most counts that can have passed since the visit before. A visit's limit is
 three more than the sum of the allowances since the last accepted value, but never over half a turn.
 After an entry, the sum starts from what that could hide. A value is *within reach* if the tally
-would accept it with that limit, and it *fits* if the gears allow it with no sensor contradicted.
+would accept it with that limit. It *fits* if the gears allow it with no sensor contradicted in the
+first look, leaving out those that are already set aside.
+
+A visit only bills a reading whose value fits. Any other is refused as `contradicted`, with the
+reading's suspects, ahead of `over_limit`. That visit keeps its allowance and still learns, so a
+second one can often bill at once.
 
 A visit learns from its first look, if its read gives a reading or `ambiguous`, and what it learns
 counts from the next visit.
@@ -262,9 +267,10 @@ error.** The same goes for visits and entries.
 **Accounts**
 - A visit makes one burst, just as a read does, and judges its levels as `read` would if the sensors
   that are set aside were saturated at both looks. With none set aside, it reads as `read` does.
-- It accepts just the readings that are within reach, and adds the counts up to them, or nothing for
-  one count back. A visit that fails bills nothing, and its allowance is kept for the next, up to
-  half a turn in all.
+- It never bills a value that doesn't fit, whatever the sensors, the light and the water do.
+- It accepts just the readings that fit and are within reach, and adds the counts up to them, or
+  nothing for one count back. A visit that fails bills nothing, and its allowance is kept for the
+  next, up to half a turn in all.
 - It sets a sensor aside, and takes one back, just when "Accounts" says. Taking them all back by
   hand changes nothing else.
 - If a still meter is within reach, with at most one bad sensor besides those set aside, a visit

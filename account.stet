@@ -11,6 +11,7 @@ import ./disk { WheelCount, max_wheels }
 import ./fits { Run }
 import ./gears { full_turn }
 import ./meterwheels { Optics, are_samples, burst }
+import ./misfit { misfit }
 import ./movement { decode_burst }
 import ./sensing { Exposure, Thresholds }
 import ./suspects { Suspects, from_bits }
@@ -181,8 +182,8 @@ pub fn Account.enter(edit self, digits: Int, left_off: Int = 0) -> Int fails Ent
   added
 }
 
-// Reads the meter once, and records the reading. The allowance is the most counts that can have
-// passed since the visit before, whether or not that one failed.
+// Reads the meter once, and records the reading unless a sensor contradicts it. The allowance is
+// the most counts that can have passed since the visit before, whether or not that one failed.
 //
 // A visit that fails still changes the account, so save it after every one.
 pub fn Account.visit(edit self, allowance: Size, thresholds: Thresholds = Thresholds {}) -> Visit
@@ -232,7 +233,8 @@ internal fn Account.settle(
   spec before = old self
   spec turn = full_turn(before.tally.wheels)
   spec left_out = before.set_aside()
-  spec learned = before.aside.after(Evidence { exposures, thresholds, reach: before.reach() })
+  spec first_look = Evidence { exposures, thresholds, reach: before.reach() }
+  spec learned = before.aside.after(first_look)
 
   claim if decode_without(left_out, exposures, second_look, thresholds) fails refusal {
     fails Refusal(given)
@@ -243,7 +245,10 @@ internal fn Account.settle(
   claim if decode_without(left_out, exposures, second_look, thresholds) returns reading {
     passed = before.counts_to(reading.value)
     @aside == learned
-      and if before.is_within_reach(reading.value) {
+      and if misfit(first_look.views(left_out), reading.value) > 0 {
+        fails Refusal(given)
+          and given == Refusal { reason: :contradicted, suspects: reading.suspects }
+      } else if before.is_within_reach(reading.value) {
         succeeds and result == Visit { reading, added: if passed == turn - 1 { 0 } else { passed } }
       } else {
         fails TallyError(:over_limit(counts)) and counts == passed
@@ -267,8 +272,13 @@ internal fn Account.settle(
     fail refusal
   }
 
-  // This comes first, since what's learned has to stay if the tally fails.
+  // What's learned only counts from the next visit, but has to stay if this one fails.
+  is_fit = evidence.is_fit(@set_aside(), reading.value)
   @aside = @aside.after(evidence)
+  if not is_fit {
+    fail Refusal { reason: :contradicted, suspects: reading.suspects }
+  }
+
   added = @tally.record(reading.value, @limit())
   @allowed = 0
   Visit { reading, added }

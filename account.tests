@@ -72,7 +72,12 @@ fn PlainAccount.visit(edit self, meter: Meter, allowance: Size) -> Outcome {
     return :refused(refusal)
   }
 
+  fitting = values_that_fit(first_look(saturating(meter, @aside.keys())))
   @learn(meter, limit)
+  if not fitting.has(reading.value) {
+    return :refused(Refusal { reason: :contradicted, suspects: reading.suspects })
+  }
+
   added = @tally.record(reading.value, limit) catch error { return :rejected(error) }
   @allowances.clear()
   :billed(Visit { reading, added })

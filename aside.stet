@@ -5,6 +5,7 @@ part proofs/aside
 import ./disk { Sensor, Wheel, WheelCount, max_wheels, sensors_per_wheel }
 import ./fits { Fits, Run, fits_in, has_fit, has_fit_near_a_carry }
 import ./gears { full_turn }
+import ./misfit { misfit }
 import ./sensing { Exposure, Thresholds, View, views_of }
 import ./suspects { Suspects, from_bits }
 
@@ -54,6 +55,13 @@ pub fn Aside.after(self, evidence: Evidence) -> Aside {
 
 // Every value that the wheels can show.
 pub fn Evidence.register(self) -> Run { Run { first: 0, size: full_turn(@exposures.size) } }
+
+// Whether the gears allow this value with none of the other sensors contradicted.
+pub fn Evidence.is_fit(self, left_out: Suspects, value: Int) -> Bool {
+  claim result == (misfit(@views(left_out), value) == 0)
+
+  @fits(left_out, Run { first: value, size: 1 }) != :nothing
+}
 
 // Whether a sensor sees what it missed, and a value within reach fits when it's counted again.
 pub spec fn Aside.is_mended(self, wheel: Wheel, sensor: Sensor, evidence: Evidence) -> Bool {

@@ -12,7 +12,8 @@ pub data Reading { value: Int, suspects: Suspects }
 // A refusal has no value in it, so there's nothing to bill by mistake.
 pub data Refusal { reason: Reason, suspects: Suspects }
 
-pub type Reason = ambiguous | unreadable(Wheel) | no_sample(Wheel) | moving
+// Only an account's visit is refused as `contradicted`.
+pub type Reason = ambiguous | unreadable(Wheel) | no_sample(Wheel) | moving | contradicted
 
 pub Refusal is Shown {
   fn text(self) -> Text {
@@ -21,6 +22,7 @@ pub Refusal is Shown {
       :unreadable(wheel) => "wheel {wheel} shows no pattern"
       :no_sample(wheel) => "wheel {wheel} couldn't be sampled"
       :moving => "the wheels moved during the read"
+      :contradicted => "a sensor contradicts the reading"
     }
 
     "{why} (suspects: {@suspects})"

@@ -12,10 +12,9 @@ fn opened_at(value: Int) -> Home {
   Home { meter: Meter(6, value * 100), account: Account(6, value) }
 }
 
-// Stands the meter on a whole count, visits it, and says how that went.
-fn Home.visit_at(edit self, value: Int, allowance: Size = 1000) -> Text {
-  @meter.water = value * 100
-  visit = with Optics = edit @meter { @account.visit(allowance) } catch error {
+// Visits a meter that has this value, and says how that went.
+fn outcome_of(edit account: Account, value: Int, allowance: Size) -> Text uses Optics {
+  visit = account.visit(allowance) catch error {
     return match error {
       Refusal(refusal) => "{refusal.reason} {refusal.suspects.list()}"
       TallyError(:over_limit(counts)) => "over_limit({counts})"
@@ -25,6 +24,18 @@ fn Home.visit_at(edit self, value: Int, allowance: Size = 1000) -> Text {
 
   expect visit.reading.value == value
   "adds {visit.added} {visit.reading.suspects.list()}"
+}
+
+// The water and the flow are in hundredths of a count.
+fn Home.visit_from(edit self, water: Int, flow: Int, allowance: Size = 1000) -> Text {
+  @meter.water = water
+  @meter.flow = flow
+  with Optics = edit @meter { outcome_of(edit @account, water / 100, allowance) }
+}
+
+// Visits the meter while it stands still on a whole count.
+fn Home.visit_at(edit self, value: Int, allowance: Size = 1000) -> Text {
+  @visit_from(value * 100, flow: 0, allowance: allowance)
 }
 
 fn Home.set_aside(self) -> List<(Int, Int)> { @account.set_aside().list() }
@@ -49,9 +60,7 @@ test "an account opens as a tally does" {
 test "allowances add up until a value is accepted" {
   var home = opened_at(999_900)
   expect home.visit_at(4, allowance: 100) == "over_limit(104)"
-  home.meter.flow = 10
-  expect home.visit_at(97, allowance: 100) == "moving []"
-  home.meter.flow = 0
+  expect home.visit_from(97_00, flow: 10, allowance: 100) == "moving []"
   expect home.visit_at(203, allowance: 100) == "adds 303 []"
   expect home.visit_at(207, allowance: 0) == "over_limit(4)"
   expect home.account.tally.total == 303 and home.set_aside() == []
@@ -128,17 +137,50 @@ test "nor if a value that's out of reach fits" {
 
 test "nor if the read is refused for another reason" {
   var home = with_a_dead_lamp()
-  home.meter.flow = 20
-  expect home.visit_at(3257) == "moving []" and home.set_aside() == []
+  expect home.visit_from(3257_00, flow: 20) == "moving []" and home.set_aside() == []
+}
+
+// Without wheel 3's sensor 1, its 1 still looks more like a 1 than any other digit.
+fn with_an_outvoted(fault: Fault) -> Home {
+  var home = opened_at(1100)
+  home.meter.faults[(3, 1)] = fault
+  home
+}
+
+test "a reading that a sensor contradicts isn't billed until that sensor is set aside" {
+  var home = with_an_outvoted(:dead_lamp)
+  expect home.visit_at(1254) == "contradicted [(3, 1)]" and home.set_aside() == [(3, 1)]
+  expect home.visit_at(1254, allowance: 0) == "adds 154 [(3, 1)]"
+  alone = with Optics = edit home.meter { read(6) }
+  expect alone.value == 1254 and alone.suspects.list() == [(3, 1)]
+}
+
+test "that refusal comes ahead of the limit" {
+  var home = with_an_outvoted(:dead_lamp)
+  expect home.visit_at(1254, allowance: 100) == "contradicted [(3, 1)]" and home.set_aside() == []
+}
+
+test "a sensor that's half lit contradicts nothing" {
+  var home = with_an_outvoted(:stuck_half_lit)
+  expect home.visit_at(1254) == "adds 154 [(3, 1)]"
+}
+
+test "that refusal says what it means" with Optics = Meter(6, 1254_00) {
+  Optics.faults[(3, 1)] = :dead_lamp
+  var account = Account(6, 1100)
+  text = "{account.visit(1000).added}" catch error { "{error}" }
+  expect text == "a sensor contradicts the reading (suspects: wheel 3 sensor 1)"
 }
 
 test "lamps that die one after the other are both set aside" {
   var home = opened_at(1100)
   home.meter.faults[(3, 1)] = :dead_lamp
-  expect home.visit_at(1254) == "adds 154 [(3, 1)]" and home.set_aside() == [(3, 1)]
+  expect home.visit_at(1254) == "contradicted [(3, 1)]" and home.set_aside() == [(3, 1)]
+  expect home.visit_at(1254, allowance: 0) == "adds 154 [(3, 1)]"
   home.meter.faults[(3, 2)] = :dead_lamp
-  expect home.visit_at(2254) == "adds 1000 [(3, 1), (3, 2)]"
+  expect home.visit_at(2254) == "contradicted [(3, 1), (3, 2)]"
   expect home.set_aside() == [(3, 1), (3, 2)]
+  expect home.visit_at(2254, allowance: 0) == "adds 1000 [(3, 1), (3, 2)]"
   expect home.visit_at(3254) == three_or_six
   alone = with Optics = edit home.meter { read(6) }
   expect alone.value == 6254 and alone.suspects.is_empty()
@@ -162,7 +204,8 @@ test "a sensor is taken back once it sees the slot that it missed" {
 test "or the solid disk" {
   var home = opened_at(4100)
   home.meter.faults[(3, 3)] = :light_leak
-  expect home.visit_at(4254) == "adds 154 [(3, 3)]" and home.set_aside() == [(3, 3)]
+  expect home.visit_at(4254) == "contradicted [(3, 3)]" and home.set_aside() == [(3, 3)]
+  expect home.visit_at(4254, allowance: 0) == "adds 154 [(3, 3)]"
   home.meter.faults.clear()
   expect home.visit_at(5254) == "adds 1000 [(3, 3)]" and home.set_aside() == []
 }
@@ -243,20 +286,21 @@ test "a sensor that's set aside is left out of the second look too" {
   home.meter.faults[(0, 0)] = :dead_lamp
 
   // The wheel reaches 7, which without that lamp would look as much like a 1.
-  home.meter.flow = 5
-  expect home.visit_at(6) == "adds 6 [(0, 0)]"
+  expect home.visit_from(6_00, flow: 5) == "adds 6 [(0, 0)]"
 }
 
 test "running water and a dead lamp bill nothing, until a visit with the water stopped" {
   var home = opened_at(23_900)
   home.meter.faults[(0, 2)] = :dead_lamp
-  home.meter.water = 23_996_68
-  home.meter.flow = 30
-  with Optics = edit home.meter { expect home.account.visit(2000) fails }
+  expect home.visit_from(23_996_68, flow: 30, allowance: 2000) == "contradicted [(3, 5)]"
   expect home.account.tally.total == 0
+  expect home.visit_at(24_004, allowance: 0) == "adds 104 [(3, 5)]" and home.set_aside() == []
+}
 
-  home.meter.flow = 0
-  expect home.visit_at(24_004, allowance: 0).starts_with("adds 104 ") and home.set_aside() == []
+test "nor does water that's too fast for the looks to see" {
+  var home = opened_at(23_900)
+  expect home.visit_from(23_994_35, flow: 53, allowance: 2000) == "contradicted [(3, 5)]"
+  expect home.account.tally.total == 0
 }
 
 // A meter with an uneven flash of light on wheel 3, during its lit sample alone.
@@ -293,9 +337,15 @@ Flashed is Optics {
 
 test "a flash of light bills nothing, and the next visit bills the water" {
   var home = opened_at(21_100)
-  with Optics = Flashed { meter: Meter(6, 21_254_00) } { expect home.account.visit(3000) fails }
+  with Optics = Flashed { meter: Meter(6, 21_254_00) } {
+    expect outcome_of(edit home.account, 21_254, 3000) == "contradicted [(3, 2), (3, 5)]"
+  }
+
   expect home.account.tally.total == 0
-  expect home.visit_at(21_254, allowance: 0).starts_with("adds 154 ")
+
+  // README.md warns that a healthy sensor can be blamed.
+  expect home.set_aside() == [(3, 5)]
+  expect home.visit_at(21_254, allowance: 0) == "adds 154 [(3, 5)]"
 }
 
 // README.md warns of each of these.
