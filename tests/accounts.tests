@@ -140,6 +140,12 @@ test "nor if the read is refused for another reason" {
   expect home.visit_from(3257_00, flow: 20) == "moving []" and home.set_aside() == []
 }
 
+test "nor if water runs backward through a carry, though the read lets that off" {
+  var home = opened_at(23_900)
+  expect home.visit_from(24_001_20, flow: -20, allowance: 2000).starts_with("ambiguous ")
+  expect home.set_aside() == []
+}
+
 // Without wheel 3's sensor 1, its 1 still looks more like a 1 than any other digit.
 fn with_an_outvoted(fault: Fault) -> Home {
   var home = opened_at(1100)
