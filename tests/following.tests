@@ -82,6 +82,23 @@ test "running water never gets a sensor of a healthy meter set aside" (seed: u32
   }
 }
 
+test "nor does faster or backward water, unless it looks like standing still" (seed: u32) {
+  var rng = random.new(seed)
+  for _ in 0..300 {
+    var meter = anywhere(edit rng)
+    samples = 3 * meter.wheels  // From one look at the lowest wheel to the next.
+    most = [1_00, 9_00, 30_00][rng.below(3)] / samples
+    meter.flow = rng.between(-most, most)
+
+    // The looks can miss movement that's within a count of some whole turns of that wheel.
+    passed = (meter.flow * samples).abs()
+    if passed > 9_00 and passed % 10_00 is not 1_00..=9_00 { continue }
+    var account = account_for(edit rng, meter)
+    _ = value_read(edit account, meter, allowance: 10.pow(rng.below(meter.wheels)))
+    expect account.set_aside().is_empty()
+  }
+}
+
 test "in 160 half-years of daily visits, one dead lamp leaves no meter unbilled for a month" {
   var rng = random.new(each(0..160))
   start = rng.below(1_000_000)
