@@ -75,6 +75,9 @@ Rules 4 and 5 apply to an entry that's accepted, for any value that its dial cou
   its suspects, ahead of `over_limit`. That goes for one that would add nothing too.
 - A visit learns only if its read gives a reading or `ambiguous`. It judges the first look, without
   the sensors already set aside. What it learns counts from the next visit, even if this one fails.
+- It neither sets a sensor aside nor takes one back if the lowest wheel moved between its two looks,
+  even where the read lets that off. It can still bill. As in its read, sensors that are set aside
+  don't count toward movement.
 - A sensor is set aside if no value fits, within reach or not; with it left out too, some value
   within reach fits, and that's true of no other sensor; and each such value ends in 1 to 7.
 - A sensor is taken back when it clearly sees what it missed, a slot or solid disk, and with it

@@ -100,7 +100,8 @@ reading's suspects, ahead of `over_limit`. That visit keeps its allowance and st
 second one can often bill at once.
 
 A visit learns from its first look, if its read gives a reading or `ambiguous`, and what it learns
-counts from the next visit.
+counts from the next visit. But it learns nothing if the lowest wheel moved, as "Running water"
+defines that, even where the read lets that off. It can still bill.
 - It sets a sensor aside if no value fits, but one within reach would without that sensor, and
   that's true of no other. Each such value has to end in 1 to 7, clear of a carry.
 - It takes a sensor back when that clearly sees what it missed, a slot or solid disk, and with it
@@ -307,7 +308,9 @@ error.** The same goes for visits and entries.
   carry.
 - That an account keeps billing. In 160 simulated half-years of daily visits, one dead lamp leaves
   no meter unbilled for a month. Accounts are also compared with a plain version of their rules.
-- That running water doesn't get a healthy meter's sensors set aside.
+- That steady water, forward or backward, doesn't get a healthy meter's sensors set aside, at up to
+  nine counts between the two looks. Nor at up to thirty, unless that's within a count of some whole
+  turns of the lowest wheel.
 - That each saved number is refused when it's out of range.
 - That `read`, visits and entries build into firmware. test/firmware.sh makes that build in
   `stet test --scripts`.

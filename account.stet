@@ -12,7 +12,7 @@ import ./fits { Run }
 import ./gears { full_turn }
 import ./meterwheels { Optics, are_samples, burst }
 import ./misfit { misfit }
-import ./movement { decode_burst }
+import ./movement { decode_burst, has_moved, two_sensors_flip }
 import ./sensing { Exposure, Thresholds }
 import ./suspects { Suspects, from_bits }
 import ./tally { Tally, TallyError }
@@ -234,7 +234,12 @@ internal fn Account.settle(
   spec turn = full_turn(before.tally.wheels)
   spec left_out = before.set_aside()
   spec first_look = Evidence { exposures, thresholds, reach: before.reach() }
-  spec learned = before.aside.after(first_look)
+  spec moved = two_sensors_flip(
+    leave_out(left_out, 0, exposures[0]),
+    leave_out(left_out, 0, second_look),
+    thresholds,
+  )
+  spec learned = if moved { before.aside } else { before.aside.after(first_look) }
 
   claim if decode_without(left_out, exposures, second_look, thresholds) fails refusal {
     fails Refusal(given)
@@ -268,13 +273,13 @@ internal fn Account.settle(
 
   evidence = Evidence { exposures, thresholds, reach: @reach() }
   reading = decode_without(@set_aside(), exposures, second_look, thresholds) catch refusal {
-    if refusal.reason == :ambiguous { @aside = @aside.after(evidence) }
+    if refusal.reason == :ambiguous { @learn(evidence, second_look) }
     fail refusal
   }
 
   // What's learned only counts from the next visit, but has to stay if this one fails.
   is_fit = evidence.is_fit(@set_aside(), reading.value)
-  @aside = @aside.after(evidence)
+  @learn(evidence, second_look)
   if not is_fit {
     fail Refusal { reason: :contradicted, suspects: reading.suspects }
   }
@@ -282,6 +287,17 @@ internal fn Account.settle(
   added = @tally.record(reading.value, @limit())
   @allowed = 0
   Visit { reading, added }
+}
+
+// Even movement that a read lets off teaches nothing, since a wheel that went back through a carry,
+// or most of the way round, can look as if it stayed clear of one.
+fn Account.learn(edit self, evidence: Evidence, second_look: Exposure) {
+  require evidence.exposures.size == @tally.wheels
+
+  first = leave_out(@set_aside(), 0, evidence.exposures[0])
+  second = leave_out(@set_aside(), 0, second_look)
+  if has_moved(first, second, evidence.thresholds) { return }
+  @aside = @aside.after(evidence)
 }
 
 // A burst's reading, as it would be if these sensors were saturated at both looks.

@@ -22,10 +22,25 @@ fn saturating(take meter: Meter, sensors: [(Wheel, Sensor)]) -> Meter {
   meter
 }
 
-fn first_look(take meter: Meter) -> List<View> {
+// The last is the second look at the lowest wheel.
+fn looks_at(take meter: Meter) -> List<View> {
   wheels = meter.wheels
   looks = with Optics = take meter { burst(wheels) } catch _ { panic("every wheel answers") }
-  looks[..wheels].map(look => look.view(Thresholds {}))
+  looks[..wheels + 1].map(look => look.view(Thresholds {}))
+}
+
+fn first_look(meter: Meter) -> List<View> { looks_at(meter)[..meter.wheels] }
+
+fn lowest_wheel_moves(meter: Meter) -> Bool {
+  looks = looks_at(meter)
+  (first, second) = (looks[0], looks[meter.wheels])
+  var flipped = 0
+  for sensor in 0..7 {
+    if first.is_open(sensor) and second.is_blocked(sensor) { flipped += 1 }
+    if first.is_blocked(sensor) and second.is_open(sensor) { flipped += 1 }
+  }
+
+  flipped >= 2
 }
 
 fn accepts(take tally: Tally, value: Int, limit: Size) -> Bool {
@@ -40,6 +55,7 @@ fn PlainAccount.fitting(self, meter: Meter, left_out: [(Wheel, Sensor)], limit: 
 
 fn PlainAccount.learn(edit self, meter: Meter, limit: Size) {
   left_out = @aside.keys()
+  if lowest_wheel_moves(saturating(meter, left_out)) { return }
   views = first_look(meter)
   fits_nothing = values_that_fit(first_look(saturating(meter, left_out))).is_empty()
   var explanations = List<((Wheel, Sensor), Missed, List<Int>)>()
@@ -127,6 +143,7 @@ test "it agrees with the plain version as faults come and go, and is saved each 
     passed = if rng.chance(0.2) { rng.between(-200, 200) } else { rng.below(turn * 20) }
     meter.water += passed
     meter.flow = if rng.chance(0.2) { rng.below(20) } else { 0 }
+    if rng.chance(0.1) { meter.flow = rng.between(-100, 100) }
     allowance = if rng.chance(0.2) { rng.below(turn) } else { passed.abs() / 100 }
 
     expect outcome_of(edit account, meter, allowance) == plain.visit(meter, allowance)

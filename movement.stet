@@ -72,7 +72,7 @@ pub spec fn two_sensors_flip(first: Exposure, second: Exposure, thresholds: Thre
 }
 
 // One sensor isn't enough, since it can change on the edge of a slot while the wheel stands still.
-fn has_moved(first_look: Exposure, second_look: Exposure, thresholds: Thresholds) -> Bool {
+pub fn has_moved(first_look: Exposure, second_look: Exposure, thresholds: Thresholds) -> Bool {
   claim result == two_sensors_flip(first_look, second_look, thresholds)
 
   first = first_look.view(thresholds)

@@ -146,6 +146,15 @@ test "nor if water runs backward through a carry, though the read lets that off"
   expect home.set_aside() == []
 }
 
+test "nor if it runs well clear of a carry, where a visit can still bill" {
+  var home = opened_at(3100)
+  expect home.visit_from(3252_00, flow: 10) == "adds 152 []"
+
+  home = with_a_dead_lamp()
+  expect home.visit_from(3252_00, flow: 10) == three_or_six and home.set_aside() == []
+  expect home.visit_at(3255) == three_or_six and home.set_aside() == [(3, 2)]
+}
+
 // Without wheel 3's sensor 1, its 1 still looks more like a 1 than any other digit.
 fn with_an_outvoted(fault: Fault) -> Home {
   var home = opened_at(1100)
@@ -227,6 +236,13 @@ test "but not if it's half lit, or sees a slot that isn't there" {
 test "nor if the value that fits is out of reach" {
   var home = after_a_repair()
   expect home.visit_at(5504) == "over_limit(2404)" and home.set_aside() == [(3, 2)]
+}
+
+test "nor while the lowest wheel moves" {
+  var home = after_a_repair()
+  expect home.visit_from(5502_00, flow: 10, allowance: 2000) == "adds 2402 [(3, 2)]"
+  expect home.set_aside() == [(3, 2)]
+  expect home.visit_at(5505) == "adds 3 [(3, 2)]" and home.set_aside() == []
 }
 
 test "taking them all back by hand changes nothing else" {
@@ -360,6 +376,12 @@ test "two lamps that die together can be billed for a wrong value" with Optics =
   Optics.faults[(3, 2)] = :dead_lamp
   var account = Account(6, 3100)
   expect account.visit(4000).reading.value == 6254 and account.set_aside().is_empty()
+}
+
+test "movement that the looks miss can get a healthy sensor set aside" {
+  var home = opened_at(23_900)
+  expect home.visit_from(23_994_35, flow: 53, allowance: 2000) == "contradicted [(3, 5)]"
+  expect home.set_aside() == [(3, 5)]
 }
 
 test "more water than the allowance can get the wrong sensor blamed"
