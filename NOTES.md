@@ -31,6 +31,8 @@ None.
 12. An entry adds to the total just what it returns, and never changes which sensors are set aside.
 13. No entry adds half a turn or more.
 14. A visit never bills a value that doesn't fit.
+15. If my meter stands still within reach, with healthy sensors and none set aside, the visit is
+    accepted.
 
 Rules 1 to 7 apply to an account's visit too, where a sensor counts as bad while it's set aside.
 Rules 4 and 5 apply to an entry that's accepted, for any value that its dial could have shown.

@@ -274,6 +274,8 @@ error.** The same goes for visits and entries.
   next, up to half a turn in all.
 - It sets a sensor aside, and takes one back, just when "Accounts" says. Taking them all back by
   hand changes nothing else.
+- If a still meter is within reach, with healthy sensors and none set aside, the visit is accepted,
+  provided that every sample is answered.
 - If a still meter is within reach, with at most one bad sensor besides those set aside, a visit
   sets no healthy sensor aside. A meter that's between two values is within reach if both are.
 - If every bad sensor is set aside, however many there are, a still meter is refused, or read within

@@ -335,6 +335,29 @@ pub fn billed_value_fits(
   _ = account.settle(exposures, second_look, thresholds) catch _ { return }
 }
 
+// Rule 15. If a meter stands still within reach, with healthy sensors and none set aside, the visit
+// is accepted.
+pub fn healthy_meter_is_accepted(
+  edit account: Account,
+  exposures: [Exposure],
+  second_look: Exposure,
+  thresholds: Thresholds,
+  angles: [Int],
+) -> Visit fails Refusal | TallyError {
+  spec turn = full_turn(old account.tally.wheels)
+  proved require exposures.size == account.tally.wheels, are_geared(angles)
+  proved require are_healthy_but(-1, 0, exposures, angles, thresholds)
+  proved require are_healthy_but(-1, 0, [second_look], angles[..1], thresholds)
+  proved require account.set_aside().is_empty()
+  proved require account.is_within_reach(angles[0].floor_div(100).floor_mod(turn))
+  proved require account.is_within_reach(angles[0].ceil_div(100).floor_mod(turn))
+
+  claim succeeds
+
+  proof healthy_reading_fits(account.set_aside(), exposures, second_look, thresholds, angles)
+  account.settle(exposures, second_look, thresholds)
+}
+
 // With nothing set aside, a visit's read is `read`'s, so rules 1 to 3 carry over.
 pub proof fn nothing_set_aside_changes_nothing(
   set_aside: Suspects,

@@ -131,3 +131,32 @@ proof fn only_bad_sensor_is_learned(
     prove not is_healthy(exposures[wheel], sensor, angles[wheel], thresholds)
   }
 }
+
+// The true value contradicts no sensor, so neither does the one that fits best.
+proof fn healthy_reading_fits(
+  set_aside: Suspects,
+  exposures: [Exposure],
+  second_look: Exposure,
+  thresholds: Thresholds,
+  angles: [Int],
+) {
+  require 1 <= exposures.size <= max_wheels, are_geared(angles), set_aside.is_empty()
+  require are_healthy_but(-1, 0, exposures, angles, thresholds)
+  require are_healthy_but(-1, 0, [second_look], angles[..1], thresholds)
+
+  spec turn = full_turn(exposures.size)
+  spec views = views_of(exposures_without(set_aside, exposures), thresholds)
+  claim decode_without(set_aside, exposures, second_look, thresholds) returns reading
+    and misfit(views, reading.value) == 0
+    and (reading.value == angles[0].floor_div(100).floor_mod(turn)
+      or reading.value == angles[0].ceil_div(100).floor_mod(turn))
+
+  prove exposures_without(set_aside, exposures) == exposures
+  turn_is_value_count(exposures.size)
+  still_meter_is_always_read(exposures, second_look, thresholds, angles, -1, 0)
+  healthy_meter_reads_right(exposures, thresholds, angles)
+  truth_fits_the_rest(set_aside, exposures, thresholds, angles)
+  prove every value in 0..turn {
+    if fits_best(views, value) { misfit(views, value) == 0 }
+  }
+}
