@@ -108,17 +108,26 @@ defines that, even where the read lets that off. It can still bill.
   counted again a value within reach fits.
 
 ### What an account can't do
-- **A fault that never has just one explanation** is never set aside, and its refusals go on until
-  the wheel turns. With an allowance of 4,000, the meter above could as well be at 6,254 with sensor
-  1 bad. Each refusal widens the reach, so visit often, and keep allowances no larger than you need.
-- **Two sensors that go bad together** can give a wrong reading that's billed, or get a healthy
-  sensor set aside. If the meter above lost sensor 1's lamp too, it would read 6,254 with no
-  suspects. The limit only delays that bill, since each visit that fails widens it.
+- **A bad sensor that can't be singled out holds up bills** for as long as it's contradicted, even
+  if `read` would have been right. That can last until its wheel turns, so you may need an entry.
+  - Its fault may have more than one explanation. With an allowance of 4,000, the meter above could
+    as well be at 6,254 with sensor 1 bad. Each refusal widens the reach, so visit often, and keep
+    allowances no larger than you need.
+  - Nor is it singled out while another sensor is contradicted too, the meter stands on a value that
+    ends in 8, 9 or 0, or the lowest wheel moves at every visit.
+- **A wrong value that fits is still billed.** Two sensors that go bad together can give one, or get
+  a healthy sensor set aside. If the meter above lost sensor 1's lamp too, it would read 6,254 with
+  no suspects. Running water can give one too: with worn gears and a dead lamp on the lowest wheel,
+  023,996 can be billed as 024,996. The limit only delays such a bill, since each visit that fails
+  widens it.
+- **Movement that the looks miss, or a flash of light, can get a healthy sensor set aside,** even on
+  a meter with no bad one. "What can still go wrong" says what the looks miss. If the same levels
+  come again, the wrong value can then fit, and be billed.
 - **More water than the allowance** fails as `over_limit` until the allowances catch up, or you make
-  an entry. Past half a turn they never catch up, so make an entry before the register comes round
-  and a whole turn goes unbilled.
+  an entry. Past half a turn they never catch up, so enter it in steps before the register comes
+  round and a whole turn goes unbilled.
 - **One bad sensor can get a healthy one set aside,** and a wrong value billed, while the water runs
-  or the meter is out of reach, whether it's ahead or ran backward.
+  unseen or the meter is out of reach, whether it's ahead or ran backward.
 - **A sensor that's set aside counts as bad,** even if it's been mended. It uses up the margin for
   one bad sensor, so another can give a wrong reading, and so can running water near a carry. On the
   lowest wheel it can hide movement. Several on one wheel can have it refused at some digits.
@@ -333,6 +342,8 @@ time, as are the simulator's sums.
   - a bad sensor on the lowest wheel that hides the movement.
 - Water that's too slow to count as movement uses up the margin that's kept for a bad sensor. So
   one bad sensor on any wheel can then misread a carry by ten counts or more.
+- An uneven flash of light during a lit sample can have `read` misread a still, healthy meter by
+  thousands. A visit refuses that reading unless it fits.
 - While the water runs, some reads are refused that would have been right. So is one of a still
   meter, if a bad sensor on the lowest wheel flips between the looks along with one on an edge. That
   refusal names no suspect. Rarely, one bad sensor during a carry looks just like creeping water,
@@ -356,6 +367,7 @@ time, as are the simulator's sums.
 
 ## Speed
 On one desktop core, decoding nine wheels takes about 0.4 µs, and 2.5 µs when most sensors are
-fogged. `read`'s checks for movement add about 3 µs. A visit takes a few more to learn, and about
-250 µs when it has to try leaving out each sensor. The power to the optics is already off by then.
+fogged. `read`'s checks for movement add about 3 µs. A visit takes a few more to check the fit and to
+learn, and about 250 µs when it has to try leaving out each sensor. The power to the optics is
+already off by then.
 To measure decoding, run `stet build bench/main.stet -o tmp/bench && tmp/bench`.
