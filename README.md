@@ -367,7 +367,7 @@ time, as are the simulator's sums.
 
 ## Speed
 On one desktop core, decoding nine wheels takes about 0.4 µs, and 2.5 µs when most sensors are
-fogged. `read`'s checks for movement add about 3 µs. A visit takes a few more to check the fit and to
-learn, and about 250 µs when it has to try leaving out each sensor. The power to the optics is
-already off by then.
+fogged. `read`'s checks for movement add about 3 µs. A visit takes a few more to check the fit, as
+many to learn, and about 250 µs when it has to try leaving out each sensor. The power to the optics
+is already off by then.
 To measure decoding, run `stet build bench/main.stet -o tmp/bench && tmp/bench`.
