@@ -264,6 +264,7 @@ pub simd fn best_fit(views: [View]) -> Fit {
   // The entry after the top wheel stays at zero, since there's nothing there to contradict.
   var table = [Costs {}; max_wheels + 1]
   for wheel in reverse 0..views.size {
+    // The entries so far give the fewest wrong sensors on the wheels that are done.
     invariant is_table(views, table, wheel)
     invariant table[wheel].is_at_most((views.size - wheel) * sensors_per_wheel)
 
