@@ -1,6 +1,6 @@
-// The rules that a user relies on, stated of the calls that they can import. `read`'s own claims
-// say that it gives `decode_burst`'s answer for its samples, and that is `decode`'s or a refusal.
-// A visit's say that it does what `settle` does with them.
+// The rules that a user relies on, numbered as in NOTES.md, and stated of the calls that they can
+// import. `read`'s own claims say that it gives `decode_burst`'s answer for its samples, and that
+// is `decode`'s or a refusal. A visit's say that it does what `settle` does with them.
 
 part proofs/readings, proofs/flowing, proofs/visits
 
@@ -285,8 +285,8 @@ pub fn no_healthy_sensor_is_set_aside(
   _ = account.settle(exposures, second_look, thresholds) catch _ { return }
 }
 
-// Rule 9. However many sensors are bad, if they're all set aside, a still meter is refused or read
-// within a count of the last whole one that the lowest wheel passed.
+// Rule 3 for a visit. However many sensors are bad, if they're all set aside, a still meter is
+// refused or read within a count of the last whole one that the lowest wheel passed.
 pub proof fn bad_sensors_set_aside_cost_one_count(
   set_aside: Suspects,
   exposures: [Exposure],
@@ -319,7 +319,7 @@ pub proof fn bad_sensors_set_aside_cost_one_count(
   }
 }
 
-// Rule 14. Whatever the sensors, the light and the water do, a visit only ever moves the bill to a
+// Rule 9. Whatever the sensors, the light and the water do, a visit only ever moves the bill to a
 // value that fits its first look, leaving out the sensors that were already set aside.
 pub fn billed_value_fits(
   edit account: Account,
@@ -335,7 +335,7 @@ pub fn billed_value_fits(
   _ = account.settle(exposures, second_look, thresholds) catch _ { return }
 }
 
-// Rule 15. If a meter stands still within reach, with healthy sensors and none set aside, the visit
+// Rule 10. If a meter stands still within reach, with healthy sensors and none set aside, the visit
 // is accepted.
 pub fn healthy_meter_is_accepted(
   edit account: Account,
