@@ -6,7 +6,8 @@ import ./disk { Sensor, Wheel }
 import ./meterwheels { read }
 import ./plain { values_that_fit }
 import ./sensing { View }
-import ./simulator { Fault, Meter }
+import ./simulator { Meter }
+import ./tests/meters { break_a_sensor, worn }
 
 type Missed = slot | solid_disk
 type Outcome = billed(Visit) | refused(Refusal) | rejected(TallyError)
@@ -131,14 +132,11 @@ test "it agrees with the plain version as faults come and go, and is saved each 
   wheels = rng.between(1, 4)
   turn = 10.pow(wheels)
   start = rng.below(turn)
-  var meter = Meter(wheels, start * 100, seed), account = Account(wheels, start)
+  var meter = worn(edit rng, wheels, start * 100), account = Account(wheels, start)
   var plain = PlainAccount { tally: Tally(wheels, start) }
-  for edit play in meter.play { play = rng.between(-20, 20) }
   for _ in 0..30 {
     if rng.chance(0.15) { meter.faults.clear() }
-    if rng.chance(0.25) {
-      meter.faults[(rng.below(wheels), rng.below(7))] = Fault.all[rng.below(Fault.all.size)]
-    }
+    if rng.chance(0.25) { break_a_sensor(edit rng, edit meter) }
 
     passed = if rng.chance(0.2) { rng.between(-200, 200) } else { rng.below(turn * 20) }
     meter.water += passed
@@ -160,9 +158,9 @@ test "it agrees with the plain version when entries come between visits" (seed: 
   wheels = rng.between(1, 3)
   turn = 10.pow(wheels)
   start = rng.below(turn)
-  var meter = Meter(wheels, start * 100, seed), account = Account(wheels, start)
+  var meter = worn(edit rng, wheels, start * 100), account = Account(wheels, start)
   var plain = PlainAccount { tally: Tally(wheels, start) }
-  meter.faults[(rng.below(wheels), rng.below(7))] = Fault.all[rng.below(Fault.all.size)]
+  break_a_sensor(edit rng, edit meter)
   for _ in 0..30 {
     meter.water += if rng.chance(0.4) { rng.between(-300, 200) } else { rng.below(turn * 30) }
     if rng.chance(0.5) {

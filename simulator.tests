@@ -1,5 +1,6 @@
 import ./mechanism { all_are_healthy, angles_seen, are_geared, are_healthy_but, is_steady }
 import ./meterwheels { Exposure, Refusal, Thresholds, read }
+import ./tests/meters { worn }
 
 fn Meter.angles(self) -> List<Int> { List.filled_by(@wheels, wheel => @angle(wheel) % 1000) }
 
@@ -73,11 +74,8 @@ fn Meter.looks(take self) -> List<Exposure> {
 // The proofs would say nothing if no meter met their conditions.
 test "it's the kind of meter that the proofs of the rules assume" (seed: u32) {
   var rng = random.new(seed)
-  var meter = Meter(4, rng.below(100) * 10.pow(rng.between(2, 6)) + rng.between(-150, 50), seed)
-  for edit play in meter.play {
-    play = if rng.chance(0.5) { rng.between(-20, 20) } else { 40 * rng.below(2) - 20 }
-  }
-
+  water = rng.below(100) * 10.pow(rng.between(2, 6)) + rng.between(-150, 50)
+  var meter = worn(edit rng, 4, water)
   meter.stray_light = u16(rng.below(2500))
   angles = List.filled_by(4, wheel => meter.angle(wheel))
   exposures = meter.looks()[..4]
@@ -85,8 +83,7 @@ test "it's the kind of meter that the proofs of the rules assume" (seed: u32) {
 }
 
 test "so it is with the water running" (seed: u32) {
-  var rng = random.new(seed), meter = Meter(4, 2000_00 + rng.between(-10_00, 50), seed)
-  for edit play in meter.play { play = rng.between(-20, 20) }
+  var rng = random.new(seed), meter = worn(edit rng, 4, 2000_00 + rng.between(-10_00, 50))
   meter.flow = rng.between(0, 50)
 
   // Only a look's lit sample depends on where the wheel stands.

@@ -1,6 +1,7 @@
 import meterwheels { Optics, Tally, read }
 import random
 import meterwheels/simulator { Fault, Meter }
+import ./meters { break_a_sensor, worn }
 
 // It often stops just short of a rollover, and then creeps through it.
 fn next_step(edit rng: random.Rng, water: Int) -> Int {
@@ -15,8 +16,7 @@ fn next_step(edit rng: random.Rng, water: Int) -> Int {
 }
 
 test "the total keeps up with the water through many rollovers" (seed: u32) {
-  var rng = random.new(seed), meter = Meter(3, 0, seed), tally = Tally(3, 0)
-  meter.play = [0, rng.between(-20, 20), rng.between(-20, 20), 0, 0, 0, 0, 0, 0]
+  var rng = random.new(seed), meter = worn(edit rng, 3, 0), tally = Tally(3, 0)
   for _ in 0..200 {
     meter.water += next_step(edit rng, meter.water)
     var rocked = copy meter
@@ -63,14 +63,13 @@ test "one bad sensor keeps the total within a count through a rollover, and cost
 }
 
 test "so does a fault that comes, goes and moves, through many rollovers" (seed: u32) {
-  var rng = random.new(seed), meter = Meter(3, 0, seed), tally = Tally(3, 0)
-  meter.play = [0, rng.between(-20, 20), rng.between(-20, 20), 0, 0, 0, 0, 0, 0]
+  var rng = random.new(seed), meter = worn(edit rng, 3, 0), tally = Tally(3, 0)
   for _ in 0..200 {
     meter.water += next_step(edit rng, meter.water)
     for _ in 0..3 {
       var faulty = copy meter
       faulty.water -= rng.below(5)
-      faulty.faults[(rng.below(3), rng.below(7))] = Fault.all[rng.below(Fault.all.size)]
+      break_a_sensor(edit rng, edit faulty)
       value = value_on(faulty) else continue
       _ = tally.record(value) catch error {
         // It was read a count early before, and is now a count late.

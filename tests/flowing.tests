@@ -3,6 +3,7 @@
 import meterwheels { Levels, Optics, Refusal, Wheel, read }
 import random
 import meterwheels/simulator { Meter, Play }
+import ./meters { near_a_carry, worn }
 
 fn flowing(water: Int, play: Play, flow: Int) -> Meter {
   var meter = Meter(6, water)
@@ -155,13 +156,9 @@ test "at every steady flow up to eight counts a burst, a carry is refused or rea
 
 test "so is any meter, with any mix of play and stray light" (seed: u32) {
   var rng = random.new(seed)
-  for _ in 0..50 {
-    wheels = rng.between(1, 9)
-    carry = rng.between(1, 10) * 10.pow(rng.between(0, wheels)) * 100
-    var meter = Meter(wheels, carry + rng.between(-10_00, 1_00), seed)
-    for edit play in meter.play { play = rng.between(-20, 20) }
-    meter.stray_light = u16(rng.below(2500))
-    meter.flow = rng.between(0, fastest_flow(wheels))
+  for _ in 0..250 {
+    var meter = near_a_carry(edit rng, -10_00, 1_00)
+    meter.flow = rng.between(0, fastest_flow(meter.wheels))
     expect_refused_or_right(meter)
   }
 }
@@ -210,9 +207,9 @@ test "so is one of any length, whatever the sensors on an edge say" (seed: u32) 
   for _ in 0..300 {
     wheels = rng.between(2, 9)
     carry = rng.between(1, 10) * 10.pow(wheels - 1) * 100
-    var meter = Meter(wheels, carry + rng.between(-130, -60), seed)
+    var meter = worn(edit rng, wheels, carry + rng.between(-130, -60))
     for edit play in meter.play {
-      play = if rng.chance(0.8) { 20 } else { rng.between(-20, 20) }
+      if rng.chance(0.8) { play = 20 }
     }
 
     creep = rng.between(0, 190 / wheels)

@@ -2,23 +2,12 @@
 
 import meterwheels { Account, Optics, Refusal, SavedAccount, TallyError }
 import random
-import meterwheels/simulator { Fault, Meter }
-
-fn worn(edit rng: random.Rng, wheels: Int, water: Int) -> Meter {
-  var meter = Meter(wheels, water, seed: rng.below(1000))
-  for edit play in meter.play { play = [-20, 20, rng.between(-20, 20)][rng.below(3)] }
-  meter
-}
+import meterwheels/simulator { Meter }
+import ./meters { break_a_sensor, near_a_carry, worn }
 
 // Half of them are in or near a carry.
 fn anywhere(edit rng: random.Rng) -> Meter {
-  wheels = rng.between(1, 9)
-  carry = rng.below(1_000_000_000) * 10.pow(rng.between(0, min(wheels, 7)))
-  worn(edit rng, wheels, carry * 100 + rng.between(-300, if rng.chance(0.5) { 200 } else { 700 }))
-}
-
-fn break_a_sensor(edit rng: random.Rng, edit meter: Meter) {
-  meter.faults[(rng.below(meter.wheels), rng.below(7))] = Fault.all[rng.below(Fault.all.size)]
+  near_a_carry(edit rng, -3_00, if rng.chance(0.5) { 2_00 } else { 7_00 })
 }
 
 // An account that has the meter within reach, and all of its bad sensors set aside.

@@ -3,6 +3,7 @@
 import meterwheels { Optics, Reading, Refusal, read }
 import random
 import meterwheels/simulator { Fault, Meter, Play }
+import ./meters { any_fault, near_a_carry }
 
 fn read_from(take meter: Meter) -> Reading {
   wheels = meter.wheels
@@ -18,15 +19,6 @@ fn expect_right(meter: Meter) {
   reading = read_from(meter)
   expect around(meter.water, meter.wheels).has(reading.value)
   expect reading.suspects.is_empty()
-}
-
-fn random_play(edit rng: random.Rng) -> [Play; 9] {
-  var play: [Play; 9] = [0; 9]
-  for edit each in play {
-    each = if rng.chance(0.5) { rng.between(-20, 20) } else { 40 * rng.below(2) - 20 }
-  }
-
-  play
 }
 
 test "every position through a carry of any length reads as the value before or after" {
@@ -53,19 +45,9 @@ test "so does a whole turn of a register" {
   for water in 0..1000_00 by 13 { expect_right(Meter(3, water, seed: water)) }
 }
 
-// A meter that's within a count or two of a carry, if it's in one at all.
-fn near_a_carry(edit rng: random.Rng) -> Meter {
-  wheels = rng.between(1, 9)
-  after = rng.below(1_000_000_000) * 10.pow(rng.between(0, min(wheels, 7)))
-  var meter = Meter(wheels, after * 100 + rng.between(-150, 50), seed: rng.below(1000))
-  meter.play = random_play(edit rng)
-  meter.stray_light = u16(rng.below(2500))
-  meter
-}
-
 test "so does any mix of play and stray light" (seed: u32) {
   var rng = random.new(seed)
-  for _ in 0..20 { expect_right(near_a_carry(edit rng)) }
+  for _ in 0..40 { expect_right(near_a_carry(edit rng, -1_50, 50)) }
 }
 
 test "a carry that goes on during the burst reads as a value that it passed" {
@@ -155,14 +137,9 @@ test "nor any position of the lowest wheel, or any digit of one that's locked" {
 
 test "nor any other reading" (seed: u32) {
   var rng = random.new(seed)
-  for _ in 0..50 {
-    meter = near_a_carry(edit rng)
-    expect_no_harm(
-      meter,
-      rng.below(meter.wheels),
-      rng.below(7),
-      Fault.all[rng.below(Fault.all.size)],
-    )
+  for _ in 0..100 {
+    meter = near_a_carry(edit rng, -1_50, 50)
+    expect_no_harm(meter, rng.below(meter.wheels), rng.below(7), any_fault(edit rng))
   }
 }
 
