@@ -1,12 +1,8 @@
 import ./disk { slots }
+import ./tests/meters { lit_through }
 
 fn exposed(tracks: u8) -> Exposure {
-  var lit = [u16(100); 7]
-  for sensor in 0..7 {
-    if (tracks >> sensor) % 2 == 1 { lit[sensor] = 2100 }
-  }
-
-  Exposure { dark_before: [100; 7], lit, dark_after: [100; 7] }
+  Exposure { dark_before: lit_through(0), lit: lit_through(tracks), dark_after: lit_through(0) }
 }
 
 // A register of three wheels that's at rest on 372.

@@ -1,4 +1,5 @@
 import random
+import ./tests/meters { lit_through }
 
 // A meter at rest on 42, which notes what's done to it. One of its samples can be made to fail, and
 // one can have a flash of stray light on sensor 0.
@@ -28,12 +29,7 @@ Bench is Optics {
     @steps.push("sample {wheel}")
     @samples += 1
     if @samples == @failing { return none }
-    tracks = if @is_lit { disk.slots[4 * [2, 4][wheel]] } else { 0 }
-    var levels: Levels = [100; 7]
-    for sensor in 0..7 {
-      if (tracks >> sensor) % 2 == 1 { levels[sensor] = 2100 }
-    }
-
+    var levels = lit_through(if @is_lit { disk.slots[4 * [2, 4][wheel]] } else { 0 })
     if @samples == @flashed { levels[0] += 600 }
     levels
   }

@@ -1,10 +1,10 @@
 // An account that follows a simulated meter from visit to visit.
 
 import meterwheels {
-  Account, EntryError, Levels, Optics, OutOfRange, Refusal, SavedAccount, TallyError, Thresholds,
-  Wheel, read,
+  Account, EntryError, Optics, OutOfRange, Refusal, SavedAccount, TallyError, Thresholds, read,
 }
 import meterwheels/simulator { Fault, Meter }
+import ./meters { Rigged }
 
 data Home { meter: Meter, account: Account }
 
@@ -325,41 +325,10 @@ test "nor does water that's too fast for the looks to see" {
   expect home.account.tally.total == 0
 }
 
-// A meter with an uneven flash of light on wheel 3, during its lit sample alone.
-type Flashed { meter: Meter, lit_wheel: Wheel? = none }
-
-Flashed is Optics {
-  fn power_on(edit self) {
-    with Optics = edit @meter { Optics.power_on() }
-  }
-
-  fn power_off(edit self) {
-    with Optics = edit @meter { Optics.power_off() }
-  }
-
-  fn lamps_on(edit self, wheel: Wheel) {
-    @lit_wheel = wheel
-    with Optics = edit @meter { Optics.lamps_on(wheel) }
-  }
-
-  fn lamps_off(edit self, wheel: Wheel) {
-    @lit_wheel = none
-    with Optics = edit @meter { Optics.lamps_off(wheel) }
-  }
-
-  fn sample(edit self, wheel: Wheel) -> Levels? {
-    var levels = try with Optics = edit @meter { Optics.sample(wheel) }
-    if @lit_wheel == 3 {
-      for sensor in 0..7 { levels[sensor] += u16(400 * (sensor + 1)) }
-    }
-
-    levels
-  }
-}
-
 test "a flash of light bills nothing, and the next visit bills the water" {
   var home = opened_at(21_100)
-  with Optics = Flashed { meter: Meter(6, 21_254_00) } {
+  with Optics = Rigged { meter: Meter(6, 21_254_00) } {
+    Optics.flashes[11] = [400, 800, 1200, 1600, 2000, 2400, 2800]  // Wheel 3's lit sample.
     expect outcome_of(edit home.account, 21_254, 3000) == "contradicted [(3, 2), (3, 5)]"
   }
 

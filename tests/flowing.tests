@@ -1,9 +1,9 @@
 // The rules about a meter whose water is running while it's read.
 
-import meterwheels { Levels, Optics, Refusal, Wheel, read }
+import meterwheels { Optics, Refusal, read }
 import random
 import meterwheels/simulator { Meter, Play }
-import ./meters { near_a_carry, worn }
+import ./meters { Rigged, lit_through, near_a_carry, worn }
 
 fn flowing(water: Int, play: Play, flow: Int) -> Meter {
   var meter = Meter(6, water)
@@ -63,64 +63,10 @@ test "one sensor that changes isn't movement" with Optics = flowing(199_999_50, 
   expect Optics.power_on.calls.size == 1 and Optics.power_off.calls.size == 1
 }
 
-// A simulated meter that can do a few more things.
-type Rigged {
-  meter: Meter,
-  answers: Map<Int, Levels?> = Map(),  // These replace the meter's. Samples are numbered from 1.
-  creep: Int = 0,                      // The flow, in thousandths of a count for each sample.
-  // This has a sensor on an edge give any verdict, as a healthy one may.
-  edges: random.Rng? = none,
-  samples: Int = 0,
-  is_powered: Bool = false,
-}
-
-Rigged is Optics {
-  fn power_on(edit self) {
-    with Optics = edit @meter { Optics.power_on() }
-    @is_powered = true
-  }
-
-  // The simulator panics here if a wheel is still lit.
-  fn power_off(edit self) {
-    with Optics = edit @meter { Optics.power_off() }
-    @is_powered = false
-  }
-
-  fn lamps_on(edit self, wheel: Wheel) {
-    with Optics = edit @meter { Optics.lamps_on(wheel) }
-  }
-
-  fn lamps_off(edit self, wheel: Wheel) {
-    with Optics = edit @meter { Optics.lamps_off(wheel) }
-  }
-
-  fn sample(edit self, wheel: Wheel) -> Levels? {
-    @meter.flow = (@samples + 1) * @creep / 10 - @samples * @creep / 10
-    @samples += 1
-    var levels = try (with Optics = edit @meter { Optics.sample(wheel) })
-    if edit @edges is some(rng) {
-      for edit level in levels {
-        if 200 < level < 2000 { level = u16(120 + 1000 * rng.below(3)) }
-      }
-    }
-
-    @answers.get(@samples) else levels
-  }
-}
-
 const first_lit = 2
 const second_lit = 20
 
 fn standing(water: Int) -> Rigged { Rigged { meter: Meter(6, water) } }
-
-fn lit_through(tracks: u8) -> Levels {
-  var levels: Levels = [120; 7]
-  for sensor in 0..7 {
-    if (tracks >> sensor) % 2 == 1 { levels[sensor] = 2120 }
-  }
-
-  levels
-}
 
 test "a still meter is read, though a sensor on an edge flips" with Optics = standing(199_999_12) {
   Optics.answers[first_lit] = lit_through(0b0011101)
