@@ -127,51 +127,45 @@ fn outcome_of(edit account: Account, take meter: Meter, allowance: Size) -> Outc
   }
 }
 
-test "it agrees with the plain version as faults come and go, and is saved each time" (seed: u32) {
+// Changes a meter as the time between two calls might, and returns the water that passed.
+fn let_time_pass(edit rng: random.Rng, edit meter: Meter) -> Int {
+  if rng.chance(0.15) { meter.faults.clear() }
+  if rng.chance(0.25) { break_a_sensor(edit rng, edit meter) }
+  meter.flow = if rng.chance(0.2) { rng.below(20) } else { 0 }
+  if rng.chance(0.1) { meter.flow = rng.between(-100, 100) }
+
+  turn = 10.pow(meter.wheels)
+  passed = if rng.chance(0.3) { rng.between(-300, 200) } else { rng.below(turn * 30) }
+  meter.water += passed
+  passed
+}
+
+// An entry's digits and the wheels left off, which are mostly true to the dial.
+fn written_down(edit rng: random.Rng, meter: Meter) -> (Int, Int) {
+  (wheels, turn) = (meter.wheels, 10.pow(meter.wheels))
+  left_off = if rng.chance(0.2) { rng.between(-1, wheels + 1) } else { rng.below(wheels) }
+  seen = meter.water.floor_div(100).floor_mod(turn) / 10.pow(max(left_off, 0))
+  (if rng.chance(0.2) { rng.between(-1, turn) } else { seen }, left_off)
+}
+
+test "an account agrees with the plain version through faults, entries and saving" (seed: u32) {
+  entry_share = each(0.0, 0.5)
   var rng = random.new(seed)
   wheels = rng.between(1, 4)
   turn = 10.pow(wheels)
   start = rng.below(turn)
   var meter = worn(edit rng, wheels, start * 100), account = Account(wheels, start)
   var plain = PlainAccount { tally: Tally(wheels, start) }
-  for _ in 0..30 {
-    if rng.chance(0.15) { meter.faults.clear() }
-    if rng.chance(0.25) { break_a_sensor(edit rng, edit meter) }
-
-    passed = if rng.chance(0.2) { rng.between(-200, 200) } else { rng.below(turn * 20) }
-    meter.water += passed
-    meter.flow = if rng.chance(0.2) { rng.below(20) } else { 0 }
-    if rng.chance(0.1) { meter.flow = rng.between(-100, 100) }
-    allowance = if rng.chance(0.2) { rng.below(turn) } else { passed.abs() / 100 }
-
-    expect outcome_of(edit account, meter, allowance) == plain.visit(meter, allowance)
-    expect account.tally.billed_to == plain.tally.billed_to
-    expect account.tally.total == plain.tally.total
-    expect account.set_aside().list()
-      == plain.aside.keys().map(((w, s)) => (Int(w), Int(s))).sorted()
-    account = Account.from_saved(account.saved())
-  }
-}
-
-test "it agrees with the plain version when entries come between visits" (seed: u32) {
-  var rng = random.new(seed)
-  wheels = rng.between(1, 3)
-  turn = 10.pow(wheels)
-  start = rng.below(turn)
-  var meter = worn(edit rng, wheels, start * 100), account = Account(wheels, start)
-  var plain = PlainAccount { tally: Tally(wheels, start) }
-  break_a_sensor(edit rng, edit meter)
-  for _ in 0..30 {
-    meter.water += if rng.chance(0.4) { rng.between(-300, 200) } else { rng.below(turn * 30) }
-    if rng.chance(0.5) {
-      allowance = rng.below(turn / 4)
-      expect outcome_of(edit account, meter, allowance) == plain.visit(meter, allowance)
-    } else {
-      left_off = if rng.chance(0.2) { rng.between(-1, wheels + 1) } else { rng.below(wheels) }
-      seen = meter.water.floor_div(100).floor_mod(turn) / 10.pow(max(left_off, 0))
-      digits = if rng.chance(0.2) { rng.between(-1, turn) } else { seen }
+  for _ in 0..60 {
+    passed = let_time_pass(edit rng, edit meter)
+    if rng.chance(entry_share) {
+      (digits, left_off) = written_down(edit rng, meter)
       added: Int? = account.enter(digits, left_off) catch _ { none }
       expect added == plain.enter(digits, left_off)
+    } else {
+      any_allowance = rng.below(if rng.chance(0.5) { turn } else { turn / 4 })
+      allowance = if rng.chance(0.4) { any_allowance } else { passed.abs() / 100 }
+      expect outcome_of(edit account, meter, allowance) == plain.visit(meter, allowance)
     }
 
     expect account.tally.billed_to == plain.tally.billed_to
