@@ -1,0 +1,130 @@
+// Values that were read by eye, and entered in an account.
+
+import meterwheels { Account, EntryError, Optics, SavedAccount }
+import meterwheels/simulator { Meter }
+import ./homes { Home, fresh, opened_at, three_or_six, with_a_dead_lamp }
+
+fn after_a_burst_pipe() -> Home {
+  var home = opened_at(3100)
+  expect home.visit_at(23_254) == "over_limit(20154)"
+  home
+}
+
+test "an entry bills what the allowances wouldn't, and visits go on from it" {
+  var home = after_a_burst_pipe()
+  expect home.account.enter(23_254) == 20_154 and home.account.allowed == 0
+  expect home.visit_at(23_400) == "adds 146 []" and home.account.tally.total == 20_300
+}
+
+test "the next visit allows for the wheels that were left off, even after saving" {
+  (value, outcome) = each((23_303, "over_limit(103)"), (23_302, "adds 102 []"))
+  var home = opened_at(3100)
+  expect home.account.enter(232, left_off: 2) == 20_100
+  home.account = Account.from_saved(home.account.saved())
+  expect home.visit_at(value, allowance: 0) == outcome
+}
+
+test "an entry adds the counts across a rollover" {
+  var account = Account(6, 999_900)
+  expect account.enter(1, left_off: 3) == 1100
+  expect account.saved() == SavedAccount { ..fresh, billed_to: 1000, total: 1100, allowed: 999 }
+}
+
+test "a sensor stays aside through an entry" {
+  var home = with_a_dead_lamp()
+  expect home.visit_at(3254) == three_or_six and home.set_aside() == [(3, 2)]
+  expect home.account.enter(3254) == 154 and home.set_aside() == [(3, 2)]
+  expect home.visit_at(3400, allowance: 0) == "over_limit(146)"
+  expect home.visit_at(3400, allowance: 200) == "adds 146 [(3, 2)]"
+}
+
+test "an entry that's refused gives a reason, and changes nothing" {
+  var account = after_a_burst_pipe().account
+  expect account.enter(1_000_000) fails :too_many_digits
+  expect account.enter(-1) fails :negative
+  expect account.enter(10_000, left_off: 2) fails :too_many_digits
+  expect account.enter(0, left_off: 6) fails :no_wheels_left
+  expect account.enter(5, left_off: -1) fails :negative
+  expect account.saved() == SavedAccount { ..fresh, billed_to: 3100, allowed: 1000 }
+}
+
+test "an entry can leave off all but one wheel" {
+  var home = opened_at(3100)
+  expect home.account.enter(4, left_off: 5) == 396_900
+  expect home.visit_at(499_999, allowance: 0) == "adds 99999 []"
+}
+
+test "an entry takes no samples, and the power stays off" with Optics = Meter(6, 0) {
+  var account = Account(6, 0)
+  expect account.enter(254) == 254
+  expect Optics.sample never called and Optics.lamps_on never called
+  expect Optics.power_on never called
+}
+
+test "an entry adds less than half a turn, so more has to be entered in steps" {
+  var account = Account(6, 999_900)
+  expect account.enter(499_900) fails :half_a_turn
+  expect account.enter(499_899) == 499_999 and account.enter(600_000) == 100_101
+
+  account = Account(6, 3100)
+  expect account.enter(6, left_off: 5) fails :half_a_turn
+  expect account.enter(5, left_off: 5) == 496_900
+}
+
+test "the largest numbers don't overflow an entry" {
+  var account = Account(9, 2, total: 1 << 56)
+  expect account.enter(Int.max_value(), left_off: 8) fails :too_many_digits
+  expect account.enter(0, left_off: Int.max_value()) fails :no_wheels_left
+  expect account.enter(Int.min_value(), left_off: Int.min_value()) fails :negative
+  expect account.enter(999_999_999) fails :half_a_turn
+  expect account.enter(500_000_001) == 499_999_999
+}
+
+test "wheels that are left off never cost a turn, or bill the same water twice" {
+  billed_to = each(23_200, 23_201, 23_202, 23_254, 23_299, 23_300)
+  var home = opened_at(billed_to)
+  expect home.account.enter(232, left_off: 2) == 0
+  expect home.account.saved() == SavedAccount { ..fresh, billed_to, allowed: 99 }
+  expect home.visit_at(23_301, allowance: 0) == "adds {23_301 - billed_to} []"
+}
+
+test "an entry that's one count behind adds nothing, and two are refused, even at the rollover" {
+  (digits, left_off, highest) = each((23_254, 0, 23_254), (232, 2, 23_299), (9, 5, 999_999))
+  var account = Account(6, (highest + 1) % 1_000_000)
+  expect account.enter(digits, left_off) == 0 and account.tally.total == 0
+
+  saved = SavedAccount { ..fresh, billed_to: (highest + 2) % 1_000_000, allowed: 1000 }
+  account = Account.from_saved(saved)
+  expect account.enter(digits, left_off) fails :half_a_turn
+  expect account.saved() == saved
+}
+
+test "so is an entry that's further behind" {
+  (digits, left_off) = each((23_299, 0), (232, 2))
+  var account = Account(6, 23_302)
+  expect account.enter(digits, left_off) fails :half_a_turn
+}
+
+test "an entry that's a little behind is refused, as is one that forgets the wheels left off" {
+  (digits, left_off) = each((23_252, 0), (23_251, 0), (23_000, 0), (233, 0), (231, 2))
+  var account = Account(6, 23_254)
+  expect account.enter(digits, left_off) fails :half_a_turn
+  expect account.saved() == SavedAccount { ..fresh, billed_to: 23_254 }
+  expect account.enter(23_253) == 0 and account.enter(232, left_off: 2) == 0
+}
+
+test "an entry that's far too high is refused, and visits bill just the water" {
+  var home = Home { meter: Meter(4, 0), account: Account(4, 1100) }
+  expect home.account.enter(7254) fails :half_a_turn
+  expect home.visit_at(1254) == "adds 154 []"
+  expect home.account.enter(6254) fails :half_a_turn
+  for _ in 0..6 { expect home.visit_at(1254) == "adds 0 []" }
+  expect home.account.tally.total == 154
+}
+
+expect EntryError.all.map(error => "{error}") == [
+  "an entry can't have a negative number",
+  "an entry can't leave off every wheel",
+  "the remaining wheels can't show those digits",
+  "the entry is behind the last billed value, or half a turn or more ahead",
+]
