@@ -88,29 +88,32 @@ test "wheels that are left off never cost a turn, or bill the same water twice" 
   expect home.visit_at(23_301, allowance: 0) == "adds {23_301 - billed_to} []"
 }
 
-test "an entry that's one count behind adds nothing, and two are refused, even at the rollover" {
-  (digits, left_off, highest) = each((23_254, 0, 23_254), (232, 2, 23_299), (9, 5, 999_999))
-  var account = Account(6, (highest + 1) % 1_000_000)
-  expect account.enter(digits, left_off) == 0 and account.tally.total == 0
+test "an entry whose dial could be one count behind adds nothing, even at the rollover" {
+  (billed_to, digits, left_off) =
+    each((23_255, 23_254, 0), (23_254, 23_253, 0), (23_254, 232, 2), (23_300, 232, 2), (0, 9, 5))
 
-  saved = SavedAccount { ..fresh, billed_to: (highest + 2) % 1_000_000, allowed: 1000 }
-  account = Account.from_saved(saved)
+  var account = Account(6, billed_to)
+  expect account.enter(digits, left_off) == 0 and account.tally.total == 0
+}
+
+test "an entry that's two or more counts behind is refused, and changes nothing" {
+  (billed_to, digits, left_off) = each(
+    (23_256, 23_254, 0),  // These four are just two counts behind.
+    (23_254, 23_252, 0),
+    (23_301, 232, 2),
+    (1, 9, 5),
+    (23_302, 23_299, 0),
+    (23_302, 232, 2),
+    (23_254, 23_251, 0),
+    (23_254, 23_000, 0),
+    (23_254, 231, 2),
+    (23_254, 233, 0),  // This one forgets the wheels that were left off.
+  )
+
+  saved = SavedAccount { ..fresh, billed_to, allowed: each(0, 1000) }
+  var account = Account.from_saved(saved)
   expect account.enter(digits, left_off) fails :half_a_turn
   expect account.saved() == saved
-}
-
-test "so is an entry that's further behind" {
-  (digits, left_off) = each((23_299, 0), (232, 2))
-  var account = Account(6, 23_302)
-  expect account.enter(digits, left_off) fails :half_a_turn
-}
-
-test "an entry that's a little behind is refused, as is one that forgets the wheels left off" {
-  (digits, left_off) = each((23_252, 0), (23_251, 0), (23_000, 0), (233, 0), (231, 2))
-  var account = Account(6, 23_254)
-  expect account.enter(digits, left_off) fails :half_a_turn
-  expect account.saved() == SavedAccount { ..fresh, billed_to: 23_254 }
-  expect account.enter(23_253) == 0 and account.enter(232, left_off: 2) == 0
 }
 
 test "an entry that's far too high is refused, and visits bill just the water" {

@@ -105,12 +105,6 @@ test "running water and a dead lamp bill nothing, until a visit with the water s
   expect home.visit_at(24_004, allowance: 0) == "adds 104 [(3, 5)]" and home.set_aside() == []
 }
 
-test "nor does water that's too fast for the looks to see" {
-  var home = opened_at(23_900)
-  expect home.visit_from(23_994_35, flow: 53, allowance: 2000) == "contradicted [(3, 5)]"
-  expect home.account.tally.total == 0
-}
-
 test "a flash of light bills nothing, and the next visit bills the water" {
   var home = opened_at(21_100)
   with Optics = Rigged { meter: Meter(6, 21_254_00) } {

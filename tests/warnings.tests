@@ -31,10 +31,10 @@ test "a sensor that can't be singled out holds up bills while it's contradicted"
   expect home.set_aside() == [] and home.account.enter(1258) == 158
 }
 
-test "movement that the looks miss can get a healthy sensor set aside" {
+test "movement that the looks miss bills nothing at first, but gets a healthy sensor set aside" {
   var home = opened_at(23_900)
   expect home.visit_from(23_994_35, flow: 53, allowance: 2000) == "contradicted [(3, 5)]"
-  expect home.set_aside() == [(3, 5)]
+  expect home.account.tally.total == 0 and home.set_aside() == [(3, 5)]
 
   // If it happens again, nothing is left to contradict the wrong value.
   with Optics = edit home.meter {
