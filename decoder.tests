@@ -67,7 +67,7 @@ test "every blank wheel is named, so that one visit can mend them all" {
   expect decode(exposures, Thresholds {}) fails Refusal { reason: :unreadable(0), suspects: named }
 }
 
-test "so is a faulty sensor on any other wheel" {
+test "a refusal for a blank wheel also names the faulty sensors on other wheels" {
   var exposures = resting()
   exposures[0].dark_before[4] = 4095
   exposures[1] = exposed(0)

@@ -36,7 +36,7 @@ test "the longest run reaches every value of the largest register" {
   expect fits_in(views, Run { first: 555_555_556, size: 1_000_000_000 }) == :clear_of_a_carry
 }
 
-test "it agrees with the plain version on runs that start and end near a fit" (seed: u32) {
+test "fits_in agrees with the plain version on runs that start and end near a fit" (seed: u32) {
   var rng = random.new(seed), views = List<View>()
   var sector = if rng.chance(0.5) { rng.between(35, 41) } else { rng.below(40) }
   wheels = rng.between(1, max_wheels)

@@ -66,11 +66,11 @@ test "the second look names no suspects" with Optics = Bench {} {
   expect read(2) == Reading { value: 42, suspects: suspects.from_bits(0) }
 }
 
-test "the caller's thresholds are used" with Optics = Bench {} {
+test "read uses the caller's thresholds" with Optics = Bench {} {
   expect read(2, Thresholds { open: 2001 }) fails Refusal { reason: :unreadable(0), .. }
 }
 
-test "decode uses them too" {
+test "decode uses the caller's thresholds" {
   // A dim lamp shows a 0, which is too faint for the defaults.
   dim = [
     Exposure { dark_before: [10; 7], lit: [210, 210, 210, 10, 10, 10, 10], dark_after: [10; 7] },

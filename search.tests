@@ -47,7 +47,7 @@ test "the fit says which sensors the best combinations leave open" {
   expect fit.ever_blocked == 0b0011101_1011000
 }
 
-test "it agrees with the plain version on everything that one wheel can show" {
+test "the search agrees with the plain version on everything that one wheel can show" {
   for open in 0..128 {
     for blocked in 0..128 {
       if (open & blocked) != 0 { continue }
@@ -57,7 +57,7 @@ test "it agrees with the plain version on everything that one wheel can show" {
   }
 }
 
-test "it agrees with the plain version on noise" (seed: u32) {
+test "the search agrees with the plain version on noise" (seed: u32) {
   var rng = random.new(seed)
   views = List.filled_by(rng.between(2, 4), _ => {
     open = u8(rng.below(128))
@@ -69,7 +69,7 @@ test "it agrees with the plain version on noise" (seed: u32) {
 }
 
 // Each wheel tends to be about where a carry would put it, which noise would seldom try.
-test "it agrees with the plain version on damaged carries of any length" (seed: u32) {
+test "the search agrees with the plain version on damaged carries of any length" (seed: u32) {
   var rng = random.new(seed), views = List<View>(), sector = rng.between(35, 41)
   for _ in 0..rng.between(2, max_wheels) {
     shown = if rng.chance(0.15) { sector + 4 * rng.below(10) } else { sector }

@@ -20,12 +20,12 @@ test "the edge of a slot lets part of a beam through" {
   expect List.filled_by(6, i => light_through(10 + i, 5)) == [0, 400, 800, 1200, 1600, 2000]
 }
 
-test "the driver reads it in daylight" with Optics = Meter(6, 123_456_00) {
+test "the driver reads a simulated meter in daylight" with Optics = Meter(6, 123_456_00) {
   Optics.stray_light = 2500
   expect read(6).value == 123_456
 }
 
-test "the driver refuses it in full sun" with Optics = Meter(6, 123_456_00) {
+test "the driver refuses a simulated meter in full sun" with Optics = Meter(6, 123_456_00) {
   Optics.stray_light = 3000
   expect read(6) fails Refusal { reason: :unreadable(0), .. }
 }
@@ -72,7 +72,7 @@ fn Meter.looks(take self) -> List<Exposure> {
 }
 
 // The proofs would say nothing if no meter met their conditions.
-test "it's the kind of meter that the proofs of the rules assume" (seed: u32) {
+test "a still simulated meter is the kind that the proofs assume" (seed: u32) {
   var rng = random.new(seed)
   water = rng.below(100) * 10.pow(rng.between(2, 6)) + rng.between(-150, 50)
   var meter = worn(edit rng, 4, water)
@@ -82,7 +82,7 @@ test "it's the kind of meter that the proofs of the rules assume" (seed: u32) {
   claim are_geared(angles) and are_healthy_but(-1, -1, exposures, angles, Thresholds {})
 }
 
-test "so it is with the water running" (seed: u32) {
+test "a simulated meter with running water is the kind that the proofs assume" (seed: u32) {
   var rng = random.new(seed), meter = worn(edit rng, 4, 2000_00 + rng.between(-10_00, 50))
   meter.flow = rng.between(0, 50)
 

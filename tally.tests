@@ -18,7 +18,7 @@ test "a meter that ran backward isn't billed for most of a turn" {
   expect tally.record(5010) == 10
 }
 
-test "the limit is half a turn unless it's given" {
+test "a tally's limit is half a turn unless it's given" {
   var tally = Tally(3, 900)
   expect tally.record(401) fails :over_limit(501)
   expect tally.record(400) == 500
@@ -27,7 +27,7 @@ test "the limit is half a turn unless it's given" {
   expect tally.record(397, limit: 998) == 997
 }
 
-test "the limit runs from the last value that was accepted" {
+test "a tally's limit runs from the last value that was accepted" {
   var tally = Tally(4, 0)
   expect tally.record(150, limit: 100) fails :over_limit(150)
   expect tally.record(200, limit: 100) fails :over_limit(200)

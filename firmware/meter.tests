@@ -1,11 +1,11 @@
 import meterwheels { Optics }
 import meterwheels/simulator { Meter }
 
-test "it gives the meter's value" with Optics = Meter(6, 123_456_00) {
+test "read_value gives the meter's value" with Optics = Meter(6, 123_456_00) {
   expect read_value() == 123_456
 }
 
-test "it gives none for a refusal" with Optics = Meter(5, 0) { expect read_value() is none }
+test "read_value gives none for a refusal" with Optics = Meter(5, 0) { expect read_value() is none }
 
 test "a saved account keeps what a refused visit learned" with Optics = Meter(6, 3254_00) {
   Optics.faults[(3, 2)] = :dead_lamp

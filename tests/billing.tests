@@ -62,7 +62,7 @@ test "one bad sensor keeps the total within a count through a rollover, and cost
   }
 }
 
-test "so does a fault that comes, goes and moves, through many rollovers" (seed: u32) {
+test "a fault that comes, goes and moves keeps the total within a count" (seed: u32) {
   var rng = random.new(seed), meter = worn(edit rng, 3, 0), tally = Tally(3, 0)
   for _ in 0..200 {
     meter.water += next_step(edit rng, meter.water)

@@ -16,7 +16,7 @@ test "an entry bills what the allowances wouldn't, and visits go on from it" {
   expect home.visit_at(23_400) == "adds 146 []" and home.account.tally.total == 20_300
 }
 
-test "the next visit allows for the wheels that were left off, even after saving" {
+test "the visit after an entry allows for the wheels that were left off, even after saving" {
   (value, outcome) = each((23_303, "over_limit(103)"), (23_302, "adds 102 []"))
   var home = opened_at(3100)
   expect home.account.enter(232, left_off: 2) == 20_100

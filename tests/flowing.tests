@@ -100,7 +100,9 @@ test "at every steady flow up to eight counts a burst, a carry is refused or rea
   for water in 199_990_00..=200_001_00 { expect_refused_or_right(flowing(water, play, flow)) }
 }
 
-test "so is any meter, with any mix of play and stray light" (seed: u32) {
+test "at up to eight counts a burst, any worn meter in any stray light is refused or read right" (
+  seed: u32,
+) {
   var rng = random.new(seed)
   for _ in 0..250 {
     var meter = near_a_carry(edit rng, -10_00, 1_00)
@@ -116,7 +118,7 @@ test "water that's too slow for the second look doesn't put a carry a thousand c
   with Optics = take meter { expect read(5) fails Refusal { reason: :ambiguous, .. } }
 }
 
-test "a still meter whose bad sensor looks just like that is refused too, and it's named" {
+test "a still meter whose bad sensor looks like creeping water is refused, and the sensor named" {
   var meter = Meter(5, 50_999_01)
   meter.play = [0, -20, 20, -20, 20, 0, 0, 0, 0]
   meter.faults[(3, 4)] = :light_leak
@@ -148,7 +150,7 @@ test "at every slow flow, a worn meter's carry is refused or read right" {
   }
 }
 
-test "so is one of any length, whatever the sensors on an edge say" (seed: u32) {
+test "a slow carry of any length is refused or read right, whatever its edges say" (seed: u32) {
   var rng = random.new(seed)
   for _ in 0..300 {
     wheels = rng.between(2, 9)

@@ -71,7 +71,7 @@ test "running water never gets a sensor of a healthy meter set aside" (seed: u32
   }
 }
 
-test "nor does faster or backward water, unless it looks like standing still" (seed: u32) {
+test "fast or backward water sets no healthy sensor aside, unless it looks still" (seed: u32) {
   var rng = random.new(seed)
   for _ in 0..300 {
     var meter = anywhere(edit rng)

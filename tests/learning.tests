@@ -19,31 +19,31 @@ test "nothing is set aside near a carry" {
   expect home.visit_at(each(3261, 3264, 3267)) == three_or_six and home.set_aside() == [(3, 2)]
 }
 
-test "nor if two sensors would each explain a value within reach" {
+test "nothing is set aside if two sensors would each explain a value within reach" {
   (allowance, set_aside) = each((4000, 0), (3151, 0), (3150, 1))
   var home = with_a_dead_lamp()
   expect home.visit_at(3254, allowance) == three_or_six and home.set_aside().size == set_aside
 }
 
-test "nor if a value that's out of reach fits" {
+test "nothing is set aside if a value that's out of reach fits" {
   var home = opened_at(3100)
   home.meter.faults[(3, 1)] = :dead_lamp
   home.meter.faults[(3, 2)] = :dead_lamp
   expect home.visit_at(3254) == "over_limit(3154)" and home.set_aside() == []
 }
 
-test "nor if the read is refused for another reason" {
+test "nothing is set aside if the read is refused as moving" {
   var home = with_a_dead_lamp()
   expect home.visit_from(3257_00, flow: 20) == "moving []" and home.set_aside() == []
 }
 
-test "nor if water runs backward through a carry, though the read lets that off" {
+test "nothing is set aside if water runs backward through a carry, though the read lets that off" {
   var home = opened_at(23_900)
   expect home.visit_from(24_001_20, flow: -20, allowance: 2000).starts_with("ambiguous ")
   expect home.set_aside() == []
 }
 
-test "nor if it runs well clear of a carry, where a visit can still bill" {
+test "nothing is set aside while water runs well clear of a carry, though a visit can bill" {
   var home = opened_at(3100)
   expect home.visit_from(3252_00, flow: 10) == "adds 152 []"
 
@@ -74,7 +74,7 @@ test "a sensor is taken back once it sees the slot that it missed" {
   expect home.visit_at(5600) == "adds 96 []"
 }
 
-test "or the solid disk" {
+test "a sensor is taken back once it sees the solid disk that it missed" {
   var home = opened_at(4100)
   home.meter.faults[(3, 3)] = :light_leak
   expect home.visit_at(4254) == "contradicted [(3, 3)]" and home.set_aside() == [(3, 3)]
@@ -83,7 +83,7 @@ test "or the solid disk" {
   expect home.visit_at(5254) == "adds 1000 [(3, 3)]" and home.set_aside() == []
 }
 
-test "but not if it's half lit, or sees a slot that isn't there" {
+test "a sensor isn't taken back if it's half lit, or sees a slot that isn't there" {
   (fault, value) = each((Fault.weak_lamp, 5504), (Fault.light_leak, 4504))
   var home = after_a_repair()
   home.meter.faults[(3, 2)] = fault
@@ -91,19 +91,19 @@ test "but not if it's half lit, or sees a slot that isn't there" {
   expect home.set_aside() == [(3, 2)]
 }
 
-test "nor if the value that fits is out of reach" {
+test "a sensor isn't taken back if the value that fits is out of reach" {
   var home = after_a_repair()
   expect home.visit_at(5504) == "over_limit(2404)" and home.set_aside() == [(3, 2)]
 }
 
-test "nor while the lowest wheel moves" {
+test "a sensor isn't taken back while the lowest wheel moves" {
   var home = after_a_repair()
   expect home.visit_from(5502_00, flow: 10, allowance: 2000) == "adds 2402 [(3, 2)]"
   expect home.set_aside() == [(3, 2)]
   expect home.visit_at(5505) == "adds 3 [(3, 2)]" and home.set_aside() == []
 }
 
-test "taking them all back by hand changes nothing else" {
+test "taking every sensor back by hand changes nothing else" {
   var home = after_a_repair()
   home.account.take_all_back()
   expect home.set_aside() == [] and home.visit_at(4504) == "adds 1404 []"

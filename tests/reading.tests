@@ -32,7 +32,7 @@ test "every position through a carry of any length reads as the value before or 
   }
 }
 
-test "so does every position of two wheels, with every amount of play" {
+test "two wheels with any amount of play read right all through a carry" {
   play: Play = each(-20..=20)
   for water in 39_00 - 50..=40_00 + 50 {
     var meter = Meter(2, water, seed: water)
@@ -41,11 +41,11 @@ test "so does every position of two wheels, with every amount of play" {
   }
 }
 
-test "so does a whole turn of a register" {
+test "a healthy meter reads right through a whole turn of its register" {
   for water in 0..1000_00 by 13 { expect_right(Meter(3, water, seed: water)) }
 }
 
-test "so does any mix of play and stray light" (seed: u32) {
+test "a healthy meter reads right with any mix of play and stray light" (seed: u32) {
   var rng = random.new(seed)
   for _ in 0..40 { expect_right(near_a_carry(edit rng, -1_50, 50)) }
 }
@@ -63,7 +63,7 @@ test "a carry that goes on during the burst reads as a value that it passed" {
 
 // A wheel is sampled three samples after the one below, and what passes in between adds to its
 // play.
-test "so does a faster one that's not refused, while movement and play stay within a fifth" {
+test "a faster carry is refused as moving or read right, if movement and play stay within a fifth" {
   flow = each(1..=6)
   play: Play = each(-20, 0, 20 - 3 * flow)
   for water in 199_999_00 - 150..=200_000_00 + 50 {
@@ -123,7 +123,7 @@ test "one bad sensor never puts a carry off by more than one count" {
   }
 }
 
-test "nor any position of the lowest wheel, or any digit of one that's locked" {
+test "one bad sensor costs a count at most, wherever the lowest wheel or a locked one stands" {
   sensor = each(0..7)
   fault = each(Fault.all)
   for water in 0..10_00 {
@@ -135,7 +135,7 @@ test "nor any position of the lowest wheel, or any digit of one that's locked" {
   }
 }
 
-test "nor any other reading" (seed: u32) {
+test "one bad sensor costs a count at most, on any worn meter" (seed: u32) {
   var rng = random.new(seed)
   for _ in 0..100 {
     meter = near_a_carry(edit rng, -1_50, 50)

@@ -10,7 +10,7 @@ test "an account is saved as plain numbers" {
     == SavedAccount { ..fresh, billed_to: 3100, allowed: 1000, missed_slot: 1 << 23 }
 }
 
-test "the largest numbers open again" {
+test "an account with the largest saved numbers opens again" {
   saved = SavedAccount {
     wheels: 9,
     billed_to: 999_999_999,
@@ -23,7 +23,7 @@ test "the largest numbers open again" {
   expect Account.from_saved(saved).saved() == saved
 }
 
-test "numbers out of range are refused" {
+test "a save with a number out of range is refused" {
   expect Account.from_saved(SavedAccount { ..fresh, wheels: each(0, 10) }) fails :wheels
   for billed_to in [-1, 1_000_000] {
     expect Account.from_saved(SavedAccount { ..fresh, billed_to }) fails :billed_to
@@ -38,7 +38,7 @@ test "numbers out of range are refused" {
   }
 }
 
-test "so is a sensor that the meter doesn't have, or that missed both things" {
+test "a save is refused for a sensor that the meter lacks, or that missed both a slot and disk" {
   (missed_slot, missed_disk) = each((u64(1) << 42, u64(0)), (0, 1 << 42), (1 << 63, 0), (4, 4))
   expect Account.from_saved(SavedAccount { ..fresh, missed_slot, missed_disk }) fails :sensors
 }

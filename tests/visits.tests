@@ -22,7 +22,7 @@ test "allowances add up until a value is accepted" {
   expect home.account.tally.total == 303 and home.set_aside() == []
 }
 
-test "so does that of a visit whose samples weren't answered" {
+test "a visit whose samples weren't answered still counts its allowance" {
   var home = opened_at(0)
   home.meter = Meter(5, 0)
   expect home.visit_at(100, allowance: 100).starts_with("no_sample(5) ")
@@ -37,7 +37,7 @@ test "a value that's one count back is accepted, so the allowances start again" 
   expect home.visit_at(504, allowance: 0) == "over_limit(4)"
 }
 
-test "the limit is never over half a turn" {
+test "a visit's limit is never over half a turn" {
   var home = opened_at(500_010)
   expect home.visit_at(500_000, allowance: 2_000_000) == "over_limit(999990)"
   expect home.visit_at(11, allowance: 0) == "over_limit(500001)"
@@ -71,7 +71,7 @@ test "a reading that a sensor contradicts isn't billed until that sensor is set 
   expect alone.value == 1254 and alone.suspects.list() == [(3, 1)]
 }
 
-test "that refusal comes ahead of the limit" {
+test "a visit is refused as contradicted ahead of being over its limit" {
   var home = with_an_outvoted(:dead_lamp)
   expect home.visit_at(1254, allowance: 100) == "contradicted [(3, 1)]" and home.set_aside() == []
 }
@@ -81,7 +81,7 @@ test "a sensor that's half lit contradicts nothing" {
   expect home.visit_at(1254) == "adds 154 [(3, 1)]"
 }
 
-test "that refusal says what it means" with Optics = Meter(6, 1254_00) {
+test "a visit that's refused as contradicted says what that means" with Optics = Meter(6, 1254_00) {
   Optics.faults[(3, 1)] = :dead_lamp
   var account = Account(6, 1100)
   text = "{account.visit(1000).added}" catch error { "{error}" }

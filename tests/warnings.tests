@@ -12,7 +12,7 @@ test "two lamps that die together can be billed for a wrong value" with Optics =
   expect account.visit(4000).reading.value == 6254 and account.set_aside().is_empty()
 }
 
-test "so can running water and one dead lamp, if that value fits"
+test "running water and one dead lamp can be billed for a wrong value that fits"
     with Optics = Meter(6, 23_996_44) {
   Optics.faults[(0, 2)] = :dead_lamp
   Optics.play = [20; 9]
