@@ -117,12 +117,29 @@ test "an entry that's two or more counts behind is refused, and changes nothing"
 }
 
 test "an entry that's far too high is refused, and visits bill just the water" {
-  var home = Home { meter: Meter(4, 0), account: Account(4, 1100) }
+  var home = opened_at(1100, wheels: 4)
   expect home.account.enter(7254) fails :half_a_turn
   expect home.visit_at(1254) == "adds 154 []"
   expect home.account.enter(6254) fails :half_a_turn
   for _ in 0..6 { expect home.visit_at(1254) == "adds 0 []" }
   expect home.account.tally.total == 154
+}
+
+test "visits and entries of a one-wheel meter keep to half a turn" {
+  var home = opened_at(7, wheels: 1)
+  expect home.visit_at(2) == "adds 5 []"
+  expect home.visit_at(8) == "over_limit(6)"
+  expect home.visit_at(1) == "adds 0 []"
+  expect home.account.enter(7) fails :half_a_turn
+  expect home.account.enter(6) == 4 and home.account.tally.total == 9
+}
+
+test "an entry that adds nothing still starts the allowances again" {
+  var home = opened_at(23_254)
+  expect home.visit_at(26_254) == "over_limit(3000)"
+  expect home.account.enter(23_254) == 0
+  expect home.visit_at(23_258, allowance: 0) == "over_limit(4)"
+  expect home.visit_at(23_257, allowance: 0) == "adds 3 []"
 }
 
 expect EntryError.all.map(error => "{error}") == [

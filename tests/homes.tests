@@ -5,8 +5,8 @@ import meterwheels/simulator { Fault, Meter }
 
 pub data Home { meter: Meter, account: Account }
 
-pub fn opened_at(value: Int) -> Home {
-  Home { meter: Meter(6, value * 100), account: Account(6, value) }
+pub fn opened_at(value: Int, wheels: Int = 6) -> Home {
+  Home { meter: Meter(wheels, value * 100), account: Account(wheels, value) }
 }
 
 // Visits a meter that has this value, and says how that went.
@@ -53,6 +53,7 @@ pub fn with_an_outvoted(fault: Fault) -> Home {
   home
 }
 
+// The lamp of `with_a_dead_lamp` has been set aside, and then mended.
 pub fn after_a_repair() -> Home {
   var home = with_a_dead_lamp()
   expect home.visit_at(3254) == three_or_six
@@ -60,6 +61,7 @@ pub fn after_a_repair() -> Home {
   home
 }
 
+// A new account of six wheels, as it's saved.
 pub const fresh = SavedAccount {
   wheels: 6,
   billed_to: 0,

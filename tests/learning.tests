@@ -1,8 +1,8 @@
 // When a visit sets a sensor aside, and when it takes one back.
 
-import meterwheels { Account, Optics, Refusal, read }
+import meterwheels { Account, Optics, Refusal, SavedAccount, read }
 import meterwheels/simulator { Fault }
-import ./homes { after_a_repair, opened_at, three_or_six, with_a_dead_lamp }
+import ./homes { after_a_repair, fresh, opened_at, three_or_six, with_a_dead_lamp }
 
 test "a refused read bills nothing, but sets aside the sensor that it shows to be bad" {
   var home = with_a_dead_lamp()
@@ -52,6 +52,16 @@ test "nothing is set aside while water runs well clear of a carry, though a visi
   expect home.visit_at(3255) == three_or_six and home.set_aside() == [(3, 2)]
 }
 
+test "a sensor that's set aside doesn't count toward the movement that stops a visit learning" {
+  // At this flow, wheel 0's sensors 0 and 6 both change between the looks.
+  var home = with_a_dead_lamp()
+  expect home.visit_from(3254_00, flow: 3) == three_or_six and home.set_aside() == []
+
+  home.account = Account.from_saved(SavedAccount { ..fresh, billed_to: 3100, missed_slot: 1 })
+  expect home.visit_from(3254_00, flow: 3) == "ambiguous [(0, 0), (3, 1), (3, 2)]"
+  expect home.set_aside() == [(0, 0), (3, 2)]
+}
+
 test "lamps that die one after the other are both set aside" {
   var home = opened_at(1100)
   home.meter.faults[(3, 1)] = :dead_lamp
@@ -81,6 +91,14 @@ test "a sensor is taken back once it sees the solid disk that it missed" {
   expect home.visit_at(4254, allowance: 0) == "adds 154 [(3, 3)]"
   home.meter.faults.clear()
   expect home.visit_at(5254) == "adds 1000 [(3, 3)]" and home.set_aside() == []
+}
+
+test "a visit that's refused can take two sensors back at once" {
+  var home = opened_at(2254)
+  both: u64 = (1 << (7 * 3 + 1)) | (1 << (7 * 3 + 2))
+  home.account = Account.from_saved(SavedAccount { ..home.account.saved(), missed_slot: both })
+  expect home.visit_at(3254) == three_or_six and home.set_aside() == []
+  expect home.visit_at(3254, allowance: 0) == "adds 1000 []"
 }
 
 test "a sensor isn't taken back if it's half lit, or sees a slot that isn't there" {

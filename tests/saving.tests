@@ -1,7 +1,7 @@
 // An account that's saved as plain numbers, and opened again.
 
 import meterwheels { Account, OutOfRange, SavedAccount }
-import ./homes { after_a_repair, fresh }
+import ./homes { after_a_repair, fresh, opened_at }
 
 // Firmware keeps these numbers, so their meaning mustn't change.
 test "an account is saved as plain numbers" {
@@ -21,6 +21,17 @@ test "an account with the largest saved numbers opens again" {
   }
 
   expect Account.from_saved(saved).saved() == saved
+}
+
+test "the top sensor of the largest meter stays aside through a save and a rollover" {
+  var home = opened_at(999_999_900, wheels: 9)
+  home.meter.faults[(8, 6)] = :light_leak
+  expect home.visit_at(999_999_954) == "ambiguous [(8, 0), (8, 6)]"
+
+  saved = home.account.saved()
+  expect saved.missed_disk == 1 << 62 and saved.missed_slot == 0
+  home.account = Account.from_saved(saved)
+  expect home.visit_at(54, allowance: 0) == "adds 154 [(8, 6)]"
 }
 
 test "a save with a number out of range is refused" {

@@ -71,6 +71,14 @@ test "a reading that a sensor contradicts isn't billed until that sensor is set 
   expect alone.value == 1254 and alone.suspects.list() == [(3, 1)]
 }
 
+test "a reading that a sensor contradicts is refused even if it would add nothing" {
+  var home = opened_at(1254)
+  home.meter.faults[(3, 1)] = :dead_lamp
+  expect home.visit_at(1254, allowance: 0) == "contradicted [(3, 1)]"
+  expect home.set_aside() == [(3, 1)]
+  expect home.visit_at(1254, allowance: 0) == "adds 0 [(3, 1)]"
+}
+
 test "a visit is refused as contradicted ahead of being over its limit" {
   var home = with_an_outvoted(:dead_lamp)
   expect home.visit_at(1254, allowance: 100) == "contradicted [(3, 1)]" and home.set_aside() == []

@@ -3,7 +3,7 @@
 
 import meterwheels { Account, Optics, Refusal }
 import meterwheels/simulator { Meter }
-import ./homes { Home, opened_at, with_an_outvoted }
+import ./homes { opened_at, with_an_outvoted }
 
 test "two lamps that die together can be billed for a wrong value" with Optics = Meter(6, 3254_00) {
   Optics.faults[(3, 1)] = :dead_lamp
@@ -53,9 +53,30 @@ test "more water than the allowance can get the wrong sensor blamed"
 }
 
 test "entries that come to half a turn too much are billed, and then a visit bills more" {
-  var home = Home { meter: Meter(4, 0), account: Account(4, 1254) }
+  var home = opened_at(1254, wheels: 4)
   expect home.account.enter(4254) == 3000
   expect home.visit_at(1254, allowance: 5000) == "over_limit(7000)"
   expect home.account.enter(7254) == 3000
   expect home.visit_at(1254, allowance: 5000) == "adds 4000 []"
+}
+
+test "the first visit after a late entry needs an allowance from when the dial was read" {
+  (allowance, outcome) = each((1000, "over_limit(4000)"), (5000, "adds 4000 []"))
+  var home = opened_at(3100)
+  expect home.visit_at(23_254) == "over_limit(20154)"
+  expect home.visit_at(26_454, allowance: 4000) == "over_limit(23354)"
+  expect home.account.enter(23_254) == 20_154
+  expect home.visit_at(27_254, allowance) == outcome
+}
+
+test "an entry that's over half a turn behind is billed as a rollover" {
+  var account = Account(6, 923_254)
+  expect account.enter(9233) == 85_979 and account.tally.billed_to == 9233
+}
+
+test "a damaged save is believed if its numbers are in range" {
+  var home = opened_at(3100), saved = home.account.saved()
+  saved.billed_to -= 1 << 11  // One bit is lost.
+  home.account = Account.from_saved(saved)
+  expect home.visit_at(3254, allowance: 3000) == "adds 2202 []"
 }
