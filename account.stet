@@ -14,7 +14,8 @@ import ./meterwheels { Optics, are_samples, burst }
 import ./misfit { misfit }
 import ./movement { decode_burst, has_moved, two_sensors_flip }
 import ./sensing { Exposure, Thresholds }
-import ./suspects { Suspects, from_bits }
+import ./sensors { SensorSet }
+import ./suspects { Suspects }
 import ./tally { Tally, TallyError }
 
 // With one bad sensor, two readings can be this much further apart than the water between them.
@@ -108,8 +109,8 @@ pub fn Account.from_saved(saved: SavedAccount) -> Account fails OutOfRange {
   tally = Tally(wheels, saved.billed_to, total) catch _ { fail :billed_to }
   if not (0 <= saved.allowed <= half_turn(wheels)) { fail :allowed }
   aside = Aside {
-    missed_slot: from_bits(saved.missed_slot),
-    missed_disk: from_bits(saved.missed_disk),
+    missed_slot: SensorSet.from_bits(saved.missed_slot),
+    missed_disk: SensorSet.from_bits(saved.missed_disk),
   }
 
   if not aside.is_possible(wheels) { fail :sensors }
@@ -117,7 +118,7 @@ pub fn Account.from_saved(saved: SavedAccount) -> Account fails OutOfRange {
 }
 
 // The sensors that visits leave out.
-pub fn Account.set_aside(self) -> Suspects { @aside.sensors() }
+pub fn Account.set_aside(self) -> Suspects { Suspects(@aside.sensors()) }
 
 // Has visits count every sensor again, as after a repair.
 pub fn Account.take_all_back(edit self) {
@@ -232,7 +233,7 @@ internal fn Account.settle(
 
   spec before = old self
   spec turn = full_turn(before.tally.wheels)
-  spec left_out = before.set_aside()
+  spec left_out = before.aside.sensors()
   spec first_look = Evidence { exposures, thresholds, reach: before.reach() }
   spec moved = two_sensors_flip(
     leave_out(left_out, 0, exposures[0]),
@@ -272,13 +273,13 @@ internal fn Account.settle(
   }
 
   evidence = Evidence { exposures, thresholds, reach: @reach() }
-  reading = decode_without(@set_aside(), exposures, second_look, thresholds) catch refusal {
+  reading = decode_without(@aside.sensors(), exposures, second_look, thresholds) catch refusal {
     if refusal.reason == :ambiguous { @learn(evidence, second_look) }
     fail refusal
   }
 
   // What's learned only counts from the next visit, but has to stay if this one fails.
-  is_fit = evidence.is_fit(@set_aside(), reading.value)
+  is_fit = evidence.is_fit(@aside.sensors(), reading.value)
   @learn(evidence, second_look)
   if not is_fit {
     fail Refusal { reason: :contradicted, suspects: reading.suspects }
@@ -294,15 +295,15 @@ internal fn Account.settle(
 fn Account.learn(edit self, evidence: Evidence, second_look: Exposure) {
   require evidence.exposures.size == @tally.wheels
 
-  first = leave_out(@set_aside(), 0, evidence.exposures[0])
-  second = leave_out(@set_aside(), 0, second_look)
+  first = leave_out(@aside.sensors(), 0, evidence.exposures[0])
+  second = leave_out(@aside.sensors(), 0, second_look)
   if has_moved(first, second, evidence.thresholds) { return }
   @aside = @aside.after(evidence)
 }
 
 // A burst's reading, as it would be if these sensors were saturated at both looks.
 internal fn decode_without(
-  left_out: Suspects,
+  left_out: SensorSet,
   exposures: [Exposure],
   second_look: Exposure,
   thresholds: Thresholds,

@@ -7,21 +7,20 @@ import ./fits { Fits, Run, fits_in, has_fit, has_fit_near_a_carry }
 import ./gears { full_turn }
 import ./misfit { misfit }
 import ./sensing { Exposure, Thresholds, View, views_of }
-import ./suspects { Suspects, from_bits }
+import ./sensors { SensorSet, no_sensors }
 
 // The sensors that are set aside, by what they failed to see.
-pub data Aside { missed_slot: Suspects = from_bits(0), missed_disk: Suspects = from_bits(0) }
+pub data Aside { missed_slot: SensorSet = no_sensors, missed_disk: SensorSet = no_sensors }
 
 // What a visit learns from: its first look at each wheel, and the values that are within reach.
 pub data Evidence { exposures: [Exposure], thresholds: Thresholds, reach: Run }
   where 1 <= exposures.size <= max_wheels
 
-pub fn Aside.sensors(self) -> Suspects { @missed_slot.union(@missed_disk) }
+pub fn Aside.sensors(self) -> SensorSet { @missed_slot.union(@missed_disk) }
 
 // Whether a meter has all of these sensors, and each missed just one thing.
 pub fn Aside.is_possible(self, wheels: WheelCount) -> Bool {
-  @sensors().bits >> (wheels * sensors_per_wheel) == 0
-    and @missed_slot.bits & @missed_disk.bits == 0
+  @sensors().is_within(wheels) and @missed_slot.intersection(@missed_disk).is_empty()
 }
 
 pub fn Aside.after(self, evidence: Evidence) -> Aside {
@@ -57,7 +56,7 @@ pub fn Aside.after(self, evidence: Evidence) -> Aside {
 pub fn Evidence.register(self) -> Run { Run { first: 0, size: full_turn(@exposures.size) } }
 
 // Whether the gears allow this value with none of the other sensors contradicted.
-pub fn Evidence.is_fit(self, left_out: Suspects, value: Int) -> Bool {
+pub fn Evidence.is_fit(self, left_out: SensorSet, value: Int) -> Bool {
   claim result == (misfit(@views(left_out), value) == 0)
 
   @fits(left_out, Run { first: value, size: 1 }) != :nothing
@@ -97,14 +96,14 @@ fn Aside.without_mended(self, evidence: Evidence) -> Aside {
 }
 
 // Whether a value within reach would fit if this sensor were left out too.
-pub spec fn Evidence.blames(self, left_out: Suspects, wheel: Wheel, sensor: Sensor) -> Bool {
+pub spec fn Evidence.blames(self, left_out: SensorSet, wheel: Wheel, sensor: Sensor) -> Bool {
   wheel < @exposures.size
     and not left_out.has(wheel, sensor)
     and has_fit(@views(left_out.with_sensor(wheel, sensor)), @reach)
 }
 
 // Whether that's true of this sensor alone, and each such value is clear of a carry.
-pub spec fn Evidence.is_culprit(self, left_out: Suspects, wheel: Wheel, sensor: Sensor) -> Bool {
+pub spec fn Evidence.is_culprit(self, left_out: SensorSet, wheel: Wheel, sensor: Sensor) -> Bool {
   @blames(left_out, wheel, sensor)
     and not has_fit_near_a_carry(@views(left_out.with_sensor(wheel, sensor)), @reach)
     and every w: Wheel {
@@ -113,7 +112,7 @@ pub spec fn Evidence.is_culprit(self, left_out: Suspects, wheel: Wheel, sensor: 
 }
 
 // Near a carry there's none, since running water can make a healthy sensor look wrong there.
-fn Evidence.culprit(self, left_out: Suspects) -> (Wheel, Sensor)? {
+fn Evidence.culprit(self, left_out: SensorSet) -> (Wheel, Sensor)? {
   claim every w: Wheel {
     every s: Sensor { (result == (w, s)) == @is_culprit(left_out, w, s) }
   }
@@ -134,7 +133,7 @@ fn Evidence.culprit(self, left_out: Suspects) -> (Wheel, Sensor)? {
   found
 }
 
-fn Evidence.fits(self, left_out: Suspects, run: Run) -> Fits {
+fn Evidence.fits(self, left_out: SensorSet, run: Run) -> Fits {
   spec given = @views(left_out)
   claim (result != :nothing) == has_fit(given, run)
   claim (result == :near_a_carry) == has_fit_near_a_carry(given, run)
@@ -149,11 +148,11 @@ fn Evidence.fits(self, left_out: Suspects, run: Run) -> Fits {
   fits_in(views[..@exposures.size], run)
 }
 
-pub spec fn Evidence.views(self, left_out: Suspects) -> [View] {
+pub spec fn Evidence.views(self, left_out: SensorSet) -> [View] {
   views_of(exposures_without(left_out, @exposures), @thresholds)
 }
 
-pub spec fn exposures_without(left_out: Suspects, exposures: [Exposure]) -> [Exposure] {
+pub spec fn exposures_without(left_out: SensorSet, exposures: [Exposure]) -> [Exposure] {
   opaque
 
   require exposures.size <= max_wheels
@@ -167,7 +166,7 @@ pub spec fn exposures_without(left_out: Suspects, exposures: [Exposure]) -> [Exp
 }
 
 // A look at one wheel as it would be if these sensors were saturated, whatever the thresholds.
-pub fn leave_out(left_out: Suspects, wheel: Wheel, take exposure: Exposure) -> Exposure {
+pub fn leave_out(left_out: SensorSet, wheel: Wheel, take exposure: Exposure) -> Exposure {
   claim result.lit == (old exposure).lit and result.dark_after == (old exposure).dark_after
   claim every sensor: Sensor {
     result.dark_before[sensor]

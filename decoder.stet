@@ -1,10 +1,11 @@
 // Turns the wheels' light levels into a reading, or into a refusal to give one.
 
-import ./disk { Wheel, max_wheels, sensors_per_wheel }
+import ./disk { Wheel, max_wheels }
 import ./misfit { is_ambiguous, is_the_reading }
 import ./search { Fit, best_fit }
 import ./sensing { Exposure, Thresholds, View, views_of }
-import ./suspects { Suspects, from_bits }
+import ./sensors { SensorSet, no_sensors }
+import ./suspects { Suspects }
 
 // The value is in counts of the lowest wheel.
 pub data Reading { value: Int, suspects: Suspects }
@@ -50,41 +51,45 @@ pub fn decode(exposures: [Exposure], thresholds: Thresholds) -> Reading fails Re
   }
 
   if views[..exposures.size].find_where(is_blank) is some(lowest) {
-    var named = from_bits(seen.faulty)
+    var named = seen.faulty
     for wheel in lowest..exposures.size {
       if is_blank(views[wheel]) { named = named.with_wheel(wheel) }
     }
 
-    fail Refusal { reason: :unreadable(lowest), suspects: named }
+    fail Refusal { reason: :unreadable(lowest), suspects: Suspects(named) }
   }
 
   fit = best_fit(views[..exposures.size])
   value = fit.value else fail Refusal {
     reason: :ambiguous,
-    suspects: from_bits(seen.suspects(fit) | seen.half_lit),
+    suspects: Suspects(seen.suspects(fit).union(seen.half_lit)),
   }
 
-  Reading { value, suspects: from_bits(seen.suspects(fit)) }
+  Reading { value, suspects: Suspects(seen.suspects(fit)) }
 }
 
 // Every sector has both slots and solid disk, even if one sensor is wrong. Without this test, a
 // wheel whose lamps had all died could pass for the sector with the fewest slots.
 fn is_blank(view: View) -> Bool { view.open == 0 or view.blocked == 0 }
 
-// The whole register's sensors by verdict, with the same bits as a Fit.
-data Seen { open: u64 = 0, blocked: u64 = 0, half_lit: u64 = 0, faulty: u64 = 0 }
+// The whole register's sensors by verdict.
+data Seen {
+  open: SensorSet = no_sensors,
+  blocked: SensorSet = no_sensors,
+  half_lit: SensorSet = no_sensors,
+  faulty: SensorSet = no_sensors,
+}
 
 fn Seen.include(edit self, wheel: Wheel, view: View) {
-  shift = wheel * sensors_per_wheel
-  @open |= u64(view.open) << shift
-  @blocked |= u64(view.blocked) << shift
-  @half_lit |= u64(view.half_lit) << shift
-  @faulty |= u64(view.faulty) << shift
+  @open = @open.with_tracks(wheel, view.open)
+  @blocked = @blocked.with_tracks(wheel, view.blocked)
+  @half_lit = @half_lit.with_tracks(wheel, view.half_lit)
+  @faulty = @faulty.with_tracks(wheel, view.faulty)
 }
 
 // A half-lit sensor is innocent if it fits both ways, since that's how the edge of a slot looks.
-fn Seen.suspects(self, fit: Fit) -> u64 {
-  contradicted = (@open & fit.ever_blocked) | (@blocked & fit.ever_open)
-  on_an_edge = fit.ever_open & fit.ever_blocked
-  @faulty | contradicted | (@half_lit & ~on_an_edge)
+fn Seen.suspects(self, fit: Fit) -> SensorSet {
+  contradicted = @open.intersection(fit.ever_blocked).union(@blocked.intersection(fit.ever_open))
+  on_an_edge = fit.ever_open.intersection(fit.ever_blocked)
+  @faulty.union(contradicted).union(@half_lit.difference(on_an_edge))
 }

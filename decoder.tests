@@ -1,4 +1,5 @@
 import ./disk { slots }
+import ./suspects { no_suspects }
 import ./tests/meters { lit_through }
 
 fn exposed(tracks: u8) -> Exposure {
@@ -63,7 +64,7 @@ test "a wheel that's all dark or all lit is refused" {
 
 test "every blank wheel is named, so that one visit can mend them all" {
   exposures = [exposed(0), exposed(slots[28]), exposed(0)]
-  named = from_bits(0).with_wheel(0).with_wheel(2)
+  named = Suspects(no_sensors.with_wheel(0).with_wheel(2))
   expect decode(exposures, Thresholds {}) fails Refusal { reason: :unreadable(0), suspects: named }
 }
 
@@ -72,11 +73,11 @@ test "a refusal for a blank wheel also names the faulty sensors on other wheels"
   exposures[0].dark_before[4] = 4095
   exposures[1] = exposed(0)
   exposures[2].dark_after[6] = 700
-  named = from_bits((1 << 4) | (1 << (14 + 6))).with_wheel(1)
+  named = Suspects(no_sensors.with_sensor(0, 4).with_sensor(2, 6).with_wheel(1))
   expect decode(exposures, Thresholds {}) fails Refusal { reason: :unreadable(1), suspects: named }
 }
 
 expect outcome([exposed(0)]).starts_with("wheel 0 shows no pattern (suspects: wheel 0 sensor 0, ")
 
-expect "{Refusal { reason: :no_sample(2), suspects: from_bits(0) }}"
+expect "{Refusal { reason: :no_sample(2), suspects: no_suspects }}"
   == "wheel 2 couldn't be sampled (suspects: none)"

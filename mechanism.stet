@@ -3,7 +3,7 @@
 
 import ./disk { Sensor, Tracks, has_track, max_wheels, sectors_per_turn, sensors_per_wheel, slots }
 import ./sensing { Exposure, Thresholds }
-import ./suspects { Suspects }
+import ./sensors { SensorSet }
 
 // How far a wheel has turned the next through a perfect gear: a digit for each trip from 9 to 0.
 pub spec fn turned(angle: Int) -> Int {
@@ -92,7 +92,7 @@ pub spec fn are_healthy_but(
 
 // The same for any number of bad sensors.
 pub spec fn are_healthy_besides(
-  bad: Suspects,
+  bad: SensorSet,
   exposures: [Exposure],
   angles: [Int],
   thresholds: Thresholds,

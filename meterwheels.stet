@@ -10,6 +10,7 @@ import ./decoder
 import ./disk
 import ./movement
 import ./sensing
+import ./sensors { no_sensors }
 import ./suspects
 import ./tally
 
@@ -112,7 +113,7 @@ internal fn burst(wheels: WheelCount) -> [Exposure; disk.max_wheels + 1] fails R
     wheel = if look < wheels { look } else { 0 }
     looks[look] = expose(wheel) else {
       Optics.power_off()
-      fail Refusal { reason: :no_sample(wheel), suspects: suspects.from_bits(0).with_wheel(wheel) }
+      fail Refusal { reason: :no_sample(wheel), suspects: Suspects(no_sensors.with_wheel(wheel)) }
     }
   }
 

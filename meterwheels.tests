@@ -49,7 +49,7 @@ test "a burst samples each wheel dark, lit and dark, and the lowest again" with 
 test "a sample that fails ends the burst, with everything off" with Optics = Bench {} {
   Optics.failing = each(1..=9)
   wheel = [0, 1, 0][(Optics.failing - 1) / 3]
-  its_sensors = suspects.from_bits(0x7f << (7 * wheel))
+  its_sensors = Suspects(sensors.SensorSet.from_bits(0x7f << (7 * wheel)))
   expect read(2) fails Refusal { reason: :no_sample(wheel), suspects: its_sensors }
   expect Optics.samples == Optics.failing and not Optics.is_lit and Optics.steps.last() == "off"
 }
@@ -63,7 +63,7 @@ test "stray light in either dark sample makes that sensor a suspect" with Optics
 
 test "the second look names no suspects" with Optics = Bench {} {
   Optics.flashed = each(7, 9)
-  expect read(2) == Reading { value: 42, suspects: suspects.from_bits(0) }
+  expect read(2) == Reading { value: 42, suspects: suspects.no_suspects }
 }
 
 test "read uses the caller's thresholds" with Optics = Bench {} {

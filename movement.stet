@@ -8,7 +8,7 @@ import ./decoder { Reading, Refusal, decode }
 import ./disk { Sensor, max_wheels }
 import ./misfit { misfit }
 import ./sensing { Exposure, Thresholds, views_of }
-import ./suspects { from_bits }
+import ./suspects { no_suspects }
 
 // Gives `decode`'s answer for the exposures, unless the lowest wheel moved in or near a carry, or
 // slower water could have made that answer wrong.
@@ -19,7 +19,7 @@ pub fn decode_burst(exposures: [Exposure], second_look: Exposure, thresholds: Th
   spec is_moving = two_sensors_flip(exposures[0], second_look, thresholds)
     and not is_clear_of_a_carry(exposures[0], second_look, thresholds)
 
-  claim if is_moving { fails Refusal { reason: :moving, suspects: from_bits(0) } }
+  claim if is_moving { fails Refusal { reason: :moving, suspects: no_suspects } }
 
   // Otherwise `decode`'s answer stands, unless it needs a bad sensor to explain it.
   claim if succeeds { decode(exposures, thresholds) returns result }
@@ -41,7 +41,7 @@ pub fn decode_burst(exposures: [Exposure], second_look: Exposure, thresholds: Th
 
   if has_moved(exposures[0], second_look, thresholds)
       and not is_clear_of_a_carry(exposures[0], second_look, thresholds) {
-    fail Refusal { reason: :moving, suspects: from_bits(0) }
+    fail Refusal { reason: :moving, suspects: no_suspects }
   }
 
   reading = decode(exposures, thresholds)

@@ -4,6 +4,7 @@
 import ./disk { slots }
 import ./search { Fit }
 import ./sensing { View }
+import ./sensors { SensorSet }
 
 // The wheels from the lowest up to some wheel. `top` is the last one's angle, in sectors.
 data Combination { value: Int, top: Int, sectors: List<Int>, contradicted: Int }
@@ -59,23 +60,23 @@ pub fn plain_fit(views: [View]) -> Fit {
     best = combinations(views, budget)
   }
 
-  var fit = Fit {}
+  var open: u64 = 0, blocked: u64 = 0
   for combination in best {
     for wheel, sector in combination.sectors {
       for sensor in 0..7 {
         bit = u64(1) << (7 * wheel + sensor)
-        if has(slots[sector], sensor) { fit.ever_open |= bit } else { fit.ever_blocked |= bit }
+        if has(slots[sector], sensor) { open |= bit } else { blocked |= bit }
       }
     }
   }
 
   values = Set.of(best.map(each => each.value)).keys().sorted()
-  fit.value = match values {
+  value: Int? = match values {
     [only] => only
     [low, high] if high == low + 1 => low
     [0, high] if high == 10.pow(views.size) - 1 => high
     else => none
   }
 
-  fit
+  Fit { value, ever_open: SensorSet.from_bits(open), ever_blocked: SensorSet.from_bits(blocked) }
 }

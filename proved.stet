@@ -15,8 +15,7 @@ import ./mechanism {
   first_sector, is_healthy, is_steady, is_unclear, last_sector, slots_of, turned,
 }
 import ./meterwheels {
-  Exposure, Optics, Reading, Refusal, Suspects, Tally, TallyError, Thresholds, WheelCount, decode,
-  read,
+  Exposure, Optics, Reading, Refusal, Tally, TallyError, Thresholds, WheelCount, decode, read,
 }
 import ./misfit {
   are_distant, contradictions, fits_best, follows, is_ambiguous, is_the_reading, last_digits,
@@ -24,6 +23,7 @@ import ./misfit {
 }
 import ./movement { decode_burst, flips, is_clear_of_a_carry, two_sensors_flip }
 import ./sensing { View, views_of }
+import ./sensors { SensorSet }
 
 // No answer from the optics makes `read` panic. The claim can't go on `read` itself, where it would
 // cover each program's provider too, and the simulator panics on purpose.
@@ -262,7 +262,7 @@ pub fn no_healthy_sensor_is_set_aside(
   sensor: Sensor,
 ) {
   spec turn = full_turn(old account.tally.wheels)
-  spec before = (old account).set_aside()
+  spec before = (old account).set_aside().sensors
   proved require exposures.size == account.tally.wheels, are_geared(angles)
   proved require are_healthy_besides(
     before.with_sensor(wheel, sensor),
@@ -288,7 +288,7 @@ pub fn no_healthy_sensor_is_set_aside(
 // Rule 3 for a visit. However many sensors are bad, if they're all set aside, a still meter is
 // refused or read within a count of the last whole one that the lowest wheel passed.
 pub proof fn bad_sensors_set_aside_cost_one_count(
-  set_aside: Suspects,
+  set_aside: SensorSet,
   exposures: [Exposure],
   second_look: Exposure,
   thresholds: Thresholds,
@@ -329,7 +329,7 @@ pub fn billed_value_fits(
 ) {
   proved require exposures.size == account.tally.wheels
 
-  spec views = views_of(exposures_without((old account).set_aside(), exposures), thresholds)
+  spec views = views_of(exposures_without((old account).set_aside().sensors, exposures), thresholds)
   claim identical(account.tally, old account.tally) or misfit(views, account.tally.billed_to) == 0
 
   _ = account.settle(exposures, second_look, thresholds) catch _ { return }
@@ -354,13 +354,13 @@ pub fn healthy_meter_is_accepted(
 
   claim succeeds
 
-  proof healthy_reading_fits(account.set_aside(), exposures, second_look, thresholds, angles)
+  proof healthy_reading_fits(account.aside.sensors(), exposures, second_look, thresholds, angles)
   account.settle(exposures, second_look, thresholds)
 }
 
 // With nothing set aside, a visit's read is `read`'s, so rules 1 to 3 carry over.
 pub proof fn nothing_set_aside_changes_nothing(
-  set_aside: Suspects,
+  set_aside: SensorSet,
   exposures: [Exposure],
   second_look: Exposure,
   thresholds: Thresholds,

@@ -15,12 +15,13 @@ import ./misfit {
   misfit_from, position_of, value_count,
 }
 import ./sensing { View }
+import ./sensors { SensorSet, no_sensors }
 
-// What the best combinations have in common. In the two sets, bit 7 * w + s is wheel w's sensor s.
+// What the best combinations have in common.
 pub data Fit {
-  value: Int? = none,     // This is none if their values are distant.
-  ever_open: u64 = 0,     // The sensors that face a slot in any of them.
-  ever_blocked: u64 = 0,  // The sensors that face solid disk in any of them.
+  value: Int? = none,                    // This is none if their values are distant.
+  ever_open: SensorSet = no_sensors,     // The sensors that face a slot in any of them.
+  ever_blocked: SensorSet = no_sensors,  // The sensors that face solid disk in any of them.
 }
 
 // Positions and offsets start at -4, so each is stored this far along its row or its set of bits.
@@ -130,9 +131,9 @@ inline fn each_position(positions: Positions, visit: fn(Position)) {
 
 inline fn Fit.include(edit self, wheel: Wheel, positions: Positions) {
   each_position(positions, position => {
-    open = u64(slots_by_position[position + bias])
-    @ever_open |= open << (wheel * sensors_per_wheel)
-    @ever_blocked |= (open ^ 0x7f) << (wheel * sensors_per_wheel)
+    open = slots_by_position[position + bias]
+    @ever_open = @ever_open.with_tracks(wheel, open)
+    @ever_blocked = @ever_blocked.with_tracks(wheel, open ^ 0x7f)
   })
 }
 

@@ -43,8 +43,8 @@ test "distant values that fit equally well give none" {
 
 test "the fit says which sensors the best combinations leave open" {
   fit = best_fit([either(1, 2), showing(4)])
-  expect fit.ever_open == 0b1100010_1100111
-  expect fit.ever_blocked == 0b0011101_1011000
+  expect fit.ever_open.bits == 0b1100010_1100111
+  expect fit.ever_blocked.bits == 0b0011101_1011000
 }
 
 test "the search agrees with the plain version on everything that one wheel can show" {

@@ -1,54 +1,19 @@
-// The sensors that a technician should look at.
+// The sensors that a technician should look at, as the driver reports them to its callers.
 
 import ./disk { Sensor, Wheel, max_wheels, sensors_per_wheel }
+import ./sensors { SensorSet, no_sensors }
 
-pub type Suspects { internal readonly bits: u64 }
+pub type Suspects { internal readonly sensors: SensorSet }
 
 pub Suspects is Equal
 
-// Bit 7 * w + s is wheel w's sensor s.
-pub fn from_bits(bits: u64) -> Suspects { Suspects { bits } }
+pub const no_suspects = Suspects { sensors: no_sensors }
 
-// These suspects, and all of one wheel's sensors.
-internal fn Suspects.with_wheel(self, wheel: Wheel) -> Suspects {
-  Suspects { bits: @bits | (u64(0x7f) << (wheel * sensors_per_wheel)) }
-}
+internal fn Suspects.new(sensors: SensorSet) -> Suspects { Suspects { sensors } }
 
-internal fn Suspects.with_sensor(self, wheel: Wheel, sensor: Sensor) -> Suspects {
-  claim every w: Wheel {
-    every s: Sensor {
-      result.has(w, s) == (@has(w, s) or (w == wheel and s == sensor))
-    }
-  }
+pub fn Suspects.is_empty(self) -> Bool { @sensors.is_empty() }
 
-  Suspects { bits: @bits | bit_of(wheel, sensor) }
-}
-
-internal fn Suspects.without_sensor(self, wheel: Wheel, sensor: Sensor) -> Suspects {
-  claim every w: Wheel {
-    every s: Sensor {
-      result.has(w, s) == (@has(w, s) and not (w == wheel and s == sensor))
-    }
-  }
-
-  Suspects { bits: @bits & ~bit_of(wheel, sensor) }
-}
-
-internal fn Suspects.union(self, other: Suspects) -> Suspects {
-  claim every w: Wheel {
-    every s: Sensor { result.has(w, s) == (@has(w, s) or other.has(w, s)) }
-  }
-
-  Suspects { bits: @bits | other.bits }
-}
-
-fn bit_of(wheel: Wheel, sensor: Sensor) -> u64 { u64(1) << (wheel * sensors_per_wheel + sensor) }
-
-pub fn Suspects.is_empty(self) -> Bool { @bits == 0 }
-
-pub fn Suspects.has(self, wheel: Wheel, sensor: Sensor) -> Bool {
-  ((@bits >> (wheel * sensors_per_wheel + sensor)) & 1) == 1
-}
+pub fn Suspects.has(self, wheel: Wheel, sensor: Sensor) -> Bool { @sensors.has(wheel, sensor) }
 
 // Each suspect's wheel and sensor, from the lowest wheel up.
 pub fn Suspects.list(self) -> List<(Int, Int)> {

@@ -28,7 +28,7 @@ spec fn Aside.has_dropped_mended(
 spec fn Evidence.blames_only(
   self,
   found: (Wheel, Sensor)?,
-  left_out: Suspects,
+  left_out: SensorSet,
   wheel: Int,
   sensor: Int,
 ) -> Bool {
@@ -48,8 +48,8 @@ spec fn Evidence.blames_only(
 }
 
 spec fn Aside.is_part_of(self, whole: Aside) -> Bool {
-  @missed_slot.bits & ~whole.missed_slot.bits == 0
-    and @missed_disk.bits & ~whole.missed_disk.bits == 0
+  @missed_slot.difference(whole.missed_slot).is_empty()
+    and @missed_disk.difference(whole.missed_disk).is_empty()
 }
 
 proof fn part_is_possible(kept: Aside, whole: Aside, wheels: WheelCount) {

@@ -18,7 +18,7 @@ proof fn unclear_sensors_are_not_wrong(exposure: Exposure, thresholds: Threshold
 }
 
 proof fn truth_fits_the_rest(
-  left_out: Suspects,
+  left_out: SensorSet,
   exposures: [Exposure],
   thresholds: Thresholds,
   angles: [Int],
@@ -76,7 +76,7 @@ proof fn a_turn_later_fits_alike(views: [View], count: Int) {
 // With every bad sensor left out, a value fits, and it's within reach if the meter is.
 proof fn truth_is_within_reach(
   account: Account,
-  left_out: Suspects,
+  left_out: SensorSet,
   evidence: Evidence,
   angles: [Int],
 ) {
@@ -107,7 +107,7 @@ proof fn only_bad_sensor_is_learned(
   sensor: Sensor,
 ) {
   spec turn = full_turn(account.tally.wheels)
-  spec before = account.set_aside()
+  spec before = account.aside.sensors()
 
   require exposures.size == account.tally.wheels, are_geared(angles)
   require are_healthy_besides(before.with_sensor(wheel, sensor), exposures, angles, thresholds)
@@ -134,7 +134,7 @@ proof fn only_bad_sensor_is_learned(
 
 // The true value contradicts no sensor, so neither does the one that fits best.
 proof fn healthy_reading_fits(
-  set_aside: Suspects,
+  set_aside: SensorSet,
   exposures: [Exposure],
   second_look: Exposure,
   thresholds: Thresholds,
