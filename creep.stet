@@ -2,7 +2,8 @@
 //
 // What passes between two wheels' samples adds to the play in their gear, and can put the upper
 // wheel a sector further ahead than the search allows. If that happens along a carry, a distant
-// value with one bad sensor can fit better than the true one. Angles are in hundredths of a digit.
+// value with one bad sensor can match better than the true one. Angles are in hundredths of a
+// digit.
 
 part proofs/creep
 
@@ -28,8 +29,9 @@ type Lead = Int where most_play <= it <= most_play + most_creep
 data Span { low: Angle, high: Angle }
 
 // Whether healthy sensors could give these levels on a meter that's creeping steadily forward, and
-// that isn't just before or after this value.
-pub fn could_have_misled(
+// that isn't just before or after this value. This is the check that runs, and the spec function
+// `misreading_exists` says what it has to find.
+pub fn check_finds_misreading(
   exposures: [Exposure],
   second_look: Exposure,
   thresholds: Thresholds,
@@ -44,7 +46,7 @@ pub fn could_have_misled(
 
   // One that's wrong for some creeping meter always is.
   spec last = second_look.view(thresholds)
-  claim if could_be_misread(views, last, value) { result }
+  claim if misreading_exists(views, last, value) { result }
 
   var spans = [Span { low: 0, high: 0 }; max_wheels]
   for wheel, exposure in exposures {
@@ -65,7 +67,7 @@ pub fn could_have_misled(
       perfect_value_never_differs(views, spans[..exposures.size], start, lead, value)
     }
 
-    if fits_another_value(spans[..exposures.size], start, lead, value) { return true }
+    if leads_to_another_value(spans[..exposures.size], start, lead, value) { return true }
   }
 
   proof misreading_starts_in_span(views, last, spans[0], value)
@@ -73,7 +75,7 @@ pub fn could_have_misled(
 }
 
 // Whether the gears lead up from this angle of the lowest wheel to digits that aren't the value's.
-fn fits_another_value(spans: [Span], start: Angle, lead: Lead, value: Size) -> Bool {
+fn leads_to_another_value(spans: [Span], start: Angle, lead: Lead, value: Size) -> Bool {
   claim result == differs_at(spans, start, lead, value)
 
   offset = (start - 100 * (value % 10) + 500).floor_mod(1000) - 500

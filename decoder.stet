@@ -2,7 +2,7 @@
 
 import ./disk { Wheel, max_wheels }
 import ./misfit { is_ambiguous, is_the_reading }
-import ./search { Fit, best_fit }
+import ./search { BestMatch, best_match }
 import ./sensing { Exposure, Thresholds, View, views_of }
 import ./sensors { SensorSet, no_sensors }
 import ./suspects { Suspects }
@@ -37,7 +37,7 @@ pub fn decode(exposures: [Exposure], thresholds: Thresholds) -> Reading fails Re
   spec given = views_of(exposures, thresholds)
   spec has_blank = any view in given { view.open == 0 or view.blocked == 0 }
 
-  // It gives the value that fits best, unless a wheel is blank or distant values tie.
+  // It gives the value that matches best, unless a wheel is blank or distant values tie.
   claim if succeeds { is_the_reading(given, result.value) }
   claim fails == (has_blank or is_ambiguous(given))
   claim if fails refusal {
@@ -59,13 +59,13 @@ pub fn decode(exposures: [Exposure], thresholds: Thresholds) -> Reading fails Re
     fail Refusal { reason: :unreadable(lowest), suspects: Suspects(named) }
   }
 
-  fit = best_fit(views[..exposures.size])
-  value = fit.value else fail Refusal {
+  best = best_match(views[..exposures.size])
+  value = best.value else fail Refusal {
     reason: :ambiguous,
-    suspects: Suspects(seen.suspects(fit).union(seen.half_lit)),
+    suspects: Suspects(seen.suspects(best).union(seen.half_lit)),
   }
 
-  Reading { value, suspects: Suspects(seen.suspects(fit)) }
+  Reading { value, suspects: Suspects(seen.suspects(best)) }
 }
 
 // Every sector has both slots and solid disk, even if one sensor is wrong. Without this test, a
@@ -87,9 +87,9 @@ fn Seen.include(edit self, wheel: Wheel, view: View) {
   @faulty = @faulty.with_tracks(wheel, view.faulty)
 }
 
-// A half-lit sensor is innocent if it fits both ways, since that's how the edge of a slot looks.
-fn Seen.suspects(self, fit: Fit) -> SensorSet {
-  contradicted = @open.intersection(fit.ever_blocked).union(@blocked.intersection(fit.ever_open))
-  on_an_edge = fit.ever_open.intersection(fit.ever_blocked)
+// A half-lit sensor is innocent if it matches both ways, as it does on the edge of a slot.
+fn Seen.suspects(self, best: BestMatch) -> SensorSet {
+  contradicted = @open.intersection(best.ever_blocked).union(@blocked.intersection(best.ever_open))
+  on_an_edge = best.ever_open.intersection(best.ever_blocked)
   @faulty.union(contradicted).union(@half_lit.difference(on_an_edge))
 }

@@ -8,7 +8,7 @@
 part proofs/fits
 
 import ./disk { max_wheels, sectors_per_digit, slots }
-import ./gears { Offset, Position, carried, reach_above, sector_at }
+import ./gears { Offset, Position, bias, carried, reach_above, sector_at }
 import ./misfit { contradictions, misfit, misfit_from, position_of }
 import ./sensing { View }
 
@@ -41,8 +41,6 @@ pub spec fn has_fit_near_a_carry(views: [View], run: Run) -> Bool {
 // One wheel's steps at each offset. The first row counts from the start's own digits, and the
 // second from one later, for when counting on the wheel below has passed its 9.
 type Rows = [[Steps; 9]; 2]
-
-const bias = 4
 
 // The views are of each wheel in turn, from the lowest.
 pub fn fits_in(views: [View], run: Run) -> Fits {

@@ -14,6 +14,9 @@ pub type Offset = Int where -4 <= it <= 4
 // the end of a carry that the reading doesn't have yet, and -1 is the end of one that it has.
 pub type Position = Int where -4 <= it <= 40
 
+// Offsets and positions both start at -4, so each is stored this far along a row or a set of bits.
+pub const bias = 4
+
 pub data Reach { low: Offset, high: Offset }
 
 const nine = 9 * sectors_per_digit

@@ -1,5 +1,6 @@
-// What it means for a value to fit the sensors best. The search's claims are in these terms, and
-// none of this is compiled.
+// How well a value matches the sensors. Its misfit is how many of them it contradicts. It *matches
+// best* if no other contradicts fewer, and it *fits* if it contradicts none. The claims of the
+// search and of a visit are in these terms, and none of this is compiled.
 
 import ./disk { sectors_per_digit, sectors_per_turn, sensors_per_wheel, slots }
 import ./gears { carried }
@@ -66,7 +67,7 @@ pub spec fn last_digits(count: Int, wheels: Int) -> Int {
 }
 
 // Whether the register can show this value, and no other has fewer wrong sensors.
-pub spec fn fits_best(views: [View], value: Int) -> Bool {
+pub spec fn matches_best(views: [View], value: Int) -> Bool {
   opaque
 
   0 <= value < value_count(views.size)
@@ -82,22 +83,22 @@ pub spec fn are_distant(a: Int, b: Int, turn: Int) -> Bool {
   a != b and not follows(a, b, turn) and not follows(b, a, turn)
 }
 
-// Whether two distant values both fit best.
+// Whether two distant values both match best.
 pub spec fn is_ambiguous(views: [View]) -> Bool {
   opaque
 
   turn = value_count(views.size)
   any a in 0..turn {
     any b in 0..turn {
-      fits_best(views, a) and fits_best(views, b) and are_distant(a, b, turn)
+      matches_best(views, a) and matches_best(views, b) and are_distant(a, b, turn)
     }
   }
 }
 
-// Whether this value fits best, and any other that does is the next one.
+// Whether this value matches best, and any other that does is the next one.
 pub spec fn is_the_reading(views: [View], value: Int) -> Bool {
   turn = value_count(views.size)
-  0 <= value < turn and fits_best(views, value) and every other in 0..turn {
-    if fits_best(views, other) { other == value or follows(other, value, turn) }
+  0 <= value < turn and matches_best(views, value) and every other in 0..turn {
+    if matches_best(views, other) { other == value or follows(other, value, turn) }
   }
 }

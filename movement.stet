@@ -32,7 +32,7 @@ pub fn decode_burst(exposures: [Exposure], second_look: Exposure, thresholds: Th
 
   // Nor is a value given that would be wrong if the meter were healthy and creeping.
   claim if succeeds {
-    not creep.could_be_misread(
+    not creep.misreading_exists(
       views_of(exposures, thresholds),
       second_look.view(thresholds),
       result.value,
@@ -45,7 +45,7 @@ pub fn decode_burst(exposures: [Exposure], second_look: Exposure, thresholds: Th
   }
 
   reading = decode(exposures, thresholds)
-  if creep.could_have_misled(exposures, second_look, thresholds, reading.value) {
+  if creep.check_finds_misreading(exposures, second_look, thresholds, reading.value) {
     fail Refusal { reason: :ambiguous, suspects: reading.suspects }
   }
 

@@ -2,7 +2,7 @@
 // digits and play on a model of the gears, and shares nothing with the real one but the disk.
 
 import ./disk { slots }
-import ./search { Fit }
+import ./search { BestMatch }
 import ./sensing { View }
 import ./sensors { SensorSet }
 
@@ -53,7 +53,7 @@ pub fn values_that_fit(views: [View]) -> List<Int> {
   Set.of(combinations(views, 0).map(each => each.value)).keys()
 }
 
-pub fn plain_fit(views: [View]) -> Fit {
+pub fn plain_match(views: [View]) -> BestMatch {
   var best = combinations(views, 0), budget = 0
   while best.is_empty() {
     budget += 1
@@ -78,5 +78,9 @@ pub fn plain_fit(views: [View]) -> Fit {
     else => none
   }
 
-  Fit { value, ever_open: SensorSet.from_bits(open), ever_blocked: SensorSet.from_bits(blocked) }
+  BestMatch {
+    value,
+    ever_open: SensorSet.from_bits(open),
+    ever_blocked: SensorSet.from_bits(blocked),
+  }
 }

@@ -6,7 +6,7 @@ part proofs/readings, proofs/flowing, proofs/visits
 
 import ./account { Account, EntryError, Visit, decode_without }
 import ./aside { Evidence, exposures_without, leave_out }
-import ./creep { Angles, could_be_misread, is_misread, most_passed, next_sector_is_creep, shows }
+import ./creep { Angles, misreading_exists, is_misread, most_passed, next_sector_is_creep, shows }
 import ./disk { Sector, Sensor, Tracks, Wheel, has_track, max_wheels, sectors_per_turn, slots }
 import ./fits { has_fit, has_fit_near_a_carry }
 import ./gears { carried, full_turn }
@@ -18,7 +18,7 @@ import ./meterwheels {
   Exposure, Optics, Reading, Refusal, Tally, TallyError, Thresholds, WheelCount, decode, read,
 }
 import ./misfit {
-  are_distant, contradictions, fits_best, follows, is_ambiguous, is_the_reading, last_digits,
+  are_distant, contradictions, matches_best, follows, is_ambiguous, is_the_reading, last_digits,
   misfit, misfit_from, position_of, value_count,
 }
 import ./movement { decode_burst, flips, is_clear_of_a_carry, two_sensors_flip }
@@ -61,7 +61,7 @@ pub proof fn healthy_meter_reads_right(
   last_digits_wrap(angles[0].floor_div(100), views.size)
 }
 
-// Rule 2. If distant readings fit equally well, none is given.
+// Rule 2. If distant readings match equally well, none is given.
 pub proof fn distant_ties_are_refused(
   exposures: [Exposure],
   thresholds: Thresholds,
@@ -72,7 +72,9 @@ pub proof fn distant_ties_are_refused(
 
   spec views = views_of(exposures, thresholds)
 
-  require fits_best(views, a), fits_best(views, b), are_distant(a, b, value_count(exposures.size))
+  require matches_best(views, a),
+    matches_best(views, b),
+    are_distant(a, b, value_count(exposures.size))
 
   claim decode(exposures, thresholds) fails
 }
@@ -155,9 +157,9 @@ pub proof fn still_meter_is_always_read(
   }
 
   no_distant_tie(views, angles, wheel)
-  true_value_fits(views, angles, -1)
+  true_value_contradicts_only_bad(views, angles, -1)
   prove every value in 0..value_count(views.size) {
-    if fits_best(views, value) { misfit(views, value) == 0 }
+    if matches_best(views, value) { misfit(views, value) == 0 }
   }
 
   // Only a sensor on an edge can flip, and a beam has one edge at most.

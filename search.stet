@@ -1,5 +1,6 @@
 // Finds the combinations of wheel positions that the gears allow and that contradict the fewest
-// sensors, by dynamic programming.
+// sensors, by dynamic programming. Those are the best match, which may still contradict some. To
+// find whether a value *fits*, and so contradicts none, see fits.stet.
 //
 // A wheel's position only limits the next wheel up. So one pass down from the top works out the
 // least that each position costs together with the wheels above it. A pass back up then follows
@@ -9,23 +10,20 @@ part proofs/search
 
 import masks
 import ./disk { Tracks, Wheel, WheelCount, max_wheels, sectors_per_digit, sensors_per_wheel, slots }
-import ./gears { Offset, Position, carried, full_turn, reach_above, sector_at }
+import ./gears { Offset, Position, bias, carried, full_turn, reach_above, sector_at }
 import ./misfit {
-  are_distant, contradictions, fits_best, follows, is_ambiguous, is_the_reading, misfit,
+  are_distant, contradictions, matches_best, follows, is_ambiguous, is_the_reading, misfit,
   misfit_from, position_of, value_count,
 }
 import ./sensing { View }
 import ./sensors { SensorSet, no_sensors }
 
 // What the best combinations have in common.
-pub data Fit {
+pub data BestMatch {
   value: Int? = none,                    // This is none if their values are distant.
   ever_open: SensorSet = no_sensors,     // The sensors that face a slot in any of them.
   ever_blocked: SensorSet = no_sensors,  // The sensors that face solid disk in any of them.
 }
-
-// Positions and offsets start at -4, so each is stored this far along its row or its set of bits.
-const bias = 4
 
 // A row has all 45 positions, and is padded to a whole number of vectors.
 const row_size = 64
@@ -129,7 +127,7 @@ inline fn each_position(positions: Positions, visit: fn(Position)) {
   }
 }
 
-inline fn Fit.include(edit self, wheel: Wheel, positions: Positions) {
+inline fn BestMatch.include(edit self, wheel: Wheel, positions: Positions) {
   each_position(positions, position => {
     open = slots_by_position[position + bias]
     @ever_open = @ever_open.with_tracks(wheel, open)
@@ -205,9 +203,9 @@ inline fn Costs.choices(self, positions: Positions) -> Choices {
 }
 
 // Follows the best combinations up from some positions of the lowest wheel, all on one digit, and
-// includes them in the fit. Returns what their other wheels add to the value, or none if they
+// includes them in the match. Returns what their other wheels add to the value, or none if they
 // disagree, which they can only do by ten or more.
-inline fn Fit.follow(edit self, table: [Costs], lowest: Positions) -> Int? {
+inline fn BestMatch.follow(edit self, table: [Costs], lowest: Positions) -> Int? {
   proved require 1 <= table.size <= max_wheels
   claim match followed(table, 1, lowest) {
     some(upper) => result is some(added) and added == 10 * upper
@@ -255,7 +253,7 @@ fn agreed_value(values: [Int], turn: Size) -> Int? {
 }
 
 // The views are of each wheel in turn, from the lowest.
-pub simd fn best_fit(views: [View]) -> Fit {
+pub simd fn best_match(views: [View]) -> BestMatch {
   require 1 <= views.size <= max_wheels
 
   claim if result.value is some(value) { 0 <= value < full_turn(views.size) }
@@ -278,14 +276,14 @@ pub simd fn best_fit(views: [View]) -> Fit {
   cheapest = table[0].positions_at(least)
   prove least == table[0].least_cost()
 
-  var fit = Fit {}, values = [0; 10], count = 0, is_tied = false
+  var best = BestMatch {}, values = [0; 10], count = 0, is_tied = false
   for digit in 0..10 {
     invariant if is_tied { is_ambiguous(views) } else { are_best(views, values[..count], digit) }
 
     lowest = cheapest & (u64(0b1111) << (digit * sectors_per_digit + bias))
     proof best_with_digit(views, table, digit, lowest)
     if lowest == 0 { continue }
-    if fit.follow(table[..views.size], lowest) is some(upper) {
+    if best.follow(table[..views.size], lowest) is some(upper) {
       values[count] = upper + digit
       count += 1
     } else {
@@ -294,10 +292,10 @@ pub simd fn best_fit(views: [View]) -> Fit {
   }
 
   if not is_tied {
-    fit.value = agreed_value(values[..count], full_turn(views.size))
-    proof some_value_fits_best(views, table)
-    proof if fit.value is none { disagreement_is_ambiguous(views, values[..count]) }
+    best.value = agreed_value(values[..count], full_turn(views.size))
+    proof some_value_matches_best(views, table)
+    proof if best.value is none { disagreement_is_ambiguous(views, values[..count]) }
   }
 
-  fit
+  best
 }

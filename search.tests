@@ -1,5 +1,5 @@
 import random
-import ./plain { plain_fit }
+import ./plain { plain_match }
 
 // A wheel whose sensors clearly show one sector.
 fn showing(sector: Int) -> View { View { open: slots[sector], blocked: slots[sector] ^ 0x7f } }
@@ -14,7 +14,7 @@ fn either(a: Int, b: Int) -> View {
 }
 
 // The sectors are in the order that a person reads them, with the lowest wheel last.
-fn value_of(sectors: [Int]) -> Int? { best_fit(sectors.reversed().map(showing)).value }
+fn value_of(sectors: [Int]) -> Int? { best_match(sectors.reversed().map(showing)).value }
 
 test value_of {
   [30]               => 7
@@ -28,23 +28,23 @@ test value_of {
 }
 
 test "neighboring values give the earlier one, even at a rollover" {
-  expect best_fit([either(39, 0), either(39, 0), either(7, 8)]).value == 199
-  expect best_fit([either(39, 0), either(39, 0), either(39, 0)]).value == 999
+  expect best_match([either(39, 0), either(39, 0), either(7, 8)]).value == 199
+  expect best_match([either(39, 0), either(39, 0), either(39, 0)]).value == 999
 }
 
-test "distant values that fit equally well give none" {
-  expect best_fit([showing(20), either(4, 8)]).value is none
-  expect best_fit([either(4, 12), showing(20)]).value is none
-  expect best_fit([showing(20), View {}]).value is none
+test "distant values that match equally well give none" {
+  expect best_match([showing(20), either(4, 8)]).value is none
+  expect best_match([either(4, 12), showing(20)]).value is none
+  expect best_match([showing(20), View {}]).value is none
 
   // The upper wheel is half a digit out of step, and could be ahead or behind.
   expect value_of([4, 38]) is none
 }
 
-test "the fit says which sensors the best combinations leave open" {
-  fit = best_fit([either(1, 2), showing(4)])
-  expect fit.ever_open.bits == 0b1100010_1100111
-  expect fit.ever_blocked.bits == 0b0011101_1011000
+test "the best match says which sensors its combinations leave open" {
+  best = best_match([either(1, 2), showing(4)])
+  expect best.ever_open.bits == 0b1100010_1100111
+  expect best.ever_blocked.bits == 0b0011101_1011000
 }
 
 test "the search agrees with the plain version on everything that one wheel can show" {
@@ -52,7 +52,7 @@ test "the search agrees with the plain version on everything that one wheel can 
     for blocked in 0..128 {
       if (open & blocked) != 0 { continue }
       views = [View { open: u8(open), blocked: u8(blocked) }]
-      expect best_fit(views) == plain_fit(views)
+      expect best_match(views) == plain_match(views)
     }
   }
 }
@@ -65,7 +65,7 @@ test "the search agrees with the plain version on noise" (seed: u32) {
     View { open: open & clear, blocked: ~open & clear }
   })
 
-  expect best_fit(views) == plain_fit(views)
+  expect best_match(views) == plain_match(views)
 }
 
 // Each wheel tends to be about where a carry would put it, which noise would seldom try.
@@ -84,5 +84,5 @@ test "the search agrees with the plain version on damaged carries of any length"
     view.blocked = (view.blocked ^ track) & ~view.open
   }
 
-  expect best_fit(views) == plain_fit(views)
+  expect best_match(views) == plain_match(views)
 }

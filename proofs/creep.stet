@@ -224,7 +224,8 @@ pub spec fn is_misread(views: [View], last: View, angles: [Int], value: Int) -> 
 // Every wheel's angle, with no limit on its size.
 pub spec data Angles { all: List<Int> }
 
-pub spec fn could_be_misread(views: [View], last: View, value: Int) -> Bool {
+// The spec of `check_finds_misreading`.
+pub spec fn misreading_exists(views: [View], last: View, value: Int) -> Bool {
   any angles: Angles { is_misread(views, last, angles.all, value) }
 }
 
@@ -241,7 +242,7 @@ proof fn misreading_starts_in_span(views: [View], last: View, span: Span, value:
     not is_misread_from(views, last, value, span, start)
   }
 
-  claim not could_be_misread(views, last, value)
+  claim not misreading_exists(views, last, value)
 
   prove every angles: Angles { not is_misread(views, last, angles.all, value) } by {
     start = span.in_this_turn(angles.all[0])

@@ -207,7 +207,7 @@ proof fn wrong_value_is_a_misreading(
   claim every value in 0..turn {
     value == waters[0].floor_div(100).floor_mod(turn)
       or value == waters[0].ceil_div(100).floor_mod(turn)
-      or could_be_misread(views, last, value)
+      or misreading_exists(views, last, value)
   }
 
   unmoved_wheel_crept(exposures[0], second_look, thresholds, waters[0], waters[wheels])
@@ -228,7 +228,7 @@ proof fn wrong_value_is_a_misreading(
   prove every value in 0..turn {
     value == waters[0].floor_div(100).floor_mod(turn)
       or value == waters[0].ceil_div(100).floor_mod(turn)
-      or could_be_misread(views, last, value)
+      or misreading_exists(views, last, value)
   } by {
     prove is_misread(views, last, Angles { all: angles }.all, value)
   }

@@ -1,4 +1,4 @@
-// Why the value that fits best is where the wheels really stand.
+// Why the value that matches best is where the wheels really stand.
 //
 // The true value contradicts no healthy sensor. A value that contradicts no sensor at all has each
 // wheel in a sector that it really shows, or next to one where a sensor is bad, and the gears then
@@ -181,7 +181,14 @@ spec fn true_sector(view: View, angle: Int) -> Int {
 }
 
 // The true digits contradict only a bad sensor.
-proof fn truth_fits(views: [View], angles: [Int], bad: Int, wheel: Int, count: Int, offset: Int) {
+proof fn truth_contradicts_only_bad(
+  views: [View],
+  angles: [Int],
+  bad: Int,
+  wheel: Int,
+  count: Int,
+  offset: Int,
+) {
   require are_geared(angles), is_wrong_only_on(views, angles, bad), 0 <= wheel < views.size
   require 4 * count + offset == true_sector(views[wheel], angles[wheel])
   decreases views.size - wheel
@@ -201,7 +208,7 @@ proof fn truth_fits(views: [View], angles: [Int], bad: Int, wheel: Int, count: I
   next = next_sector - 4 * count.floor_div(10)
   play_is_within_a_sector(angles[wheel], angles[wheel + 1], sector, next_sector)
   carried_by_turns(count, offset - 1)
-  truth_fits(views, angles, bad, wheel + 1, count.floor_div(10), next)
+  truth_contradicts_only_bad(views, angles, bad, wheel + 1, count.floor_div(10), next)
 }
 
 // With one sector of slack between them, the gears leave the next wheel up only its true digit.
@@ -277,11 +284,11 @@ spec fn true_count(views: [View], angles: [Int]) -> Int {
   true_sector(views[0], angles[0]).floor_div(4)
 }
 
-proof fn true_value_fits(views: [View], angles: [Int], bad: Int) {
+proof fn true_value_contradicts_only_bad(views: [View], angles: [Int], bad: Int) {
   require are_geared(angles), is_wrong_only_on(views, angles, bad), views.size >= 1
   claim misfit(views, last_digits(true_count(views, angles), views.size)) <= Int(bad >= 0)
 
-  truth_fits(
+  truth_contradicts_only_bad(
     views,
     angles,
     bad,
@@ -315,7 +322,7 @@ proof fn perfect_value_is_near(views: [View], angles: [Int], bad: Int, value: In
   perfect_fit_is_true(views, angles, bad, 0, count, offset, value)
 }
 
-// If no sensor is clearly wrong, only those two values can fit best, so there's no distant tie.
+// If no sensor is clearly wrong, only those two values can match best, so there's no distant tie.
 proof fn best_values_are_near(views: [View], angles: [Int], bad: Int) {
   require are_geared(angles), views.size >= 1
   require is_wrong_only_on(views, angles, -1), is_loose_only_on(views, angles, bad)
@@ -323,11 +330,11 @@ proof fn best_values_are_near(views: [View], angles: [Int], bad: Int) {
   spec low = (first_sector(angles[0]) - Int(bad == 0)).floor_div(4)
   spec high = (last_sector(angles[0]) + Int(bad == 0)).floor_div(4)
   claim every value in 0..value_count(views.size) {
-    if fits_best(views, value) {
+    if matches_best(views, value) {
       value == last_digits(low, views.size) or value == last_digits(high, views.size)
     }
   } by {
-    true_value_fits(views, angles, -1)
+    true_value_contradicts_only_bad(views, angles, -1)
     perfect_value_is_near(views, angles, bad, value)
   }
 }
@@ -375,7 +382,7 @@ proof fn wheels_are_seen(
   }
 }
 
-// Either the reading contradicts no sensor, or the true value fits as well and so is beside it.
+// Either the reading contradicts no sensor, or the true value matches as well and is beside it.
 proof fn reading_is_within_a_count(views: [View], angles: [Int], bad: Wheel, value: Int) {
   require are_geared(angles), views.size >= 1, is_the_reading(views, value)
   require is_wrong_only_on(views, angles, bad), is_loose_only_on(views, angles, bad)
@@ -390,18 +397,18 @@ proof fn reading_is_within_a_count(views: [View], angles: [Int], bad: Wheel, val
   if misfit(views, value) == 0 {
     perfect_value_is_near(views, angles, bad, value)
   } else {
-    true_value_fits(views, angles, bad)
+    true_value_contradicts_only_bad(views, angles, bad)
     reading_is_beside_the_truth(views, angles, value)
   }
 }
 
-// If the true count fits best, the reading is that or the one before it.
+// If the true count matches best, the reading is that or the one before it.
 proof fn reading_is_beside_the_truth(views: [View], angles: [Int], value: Int) {
   require views.size >= 1, angles.size >= 1, is_the_reading(views, value)
 
   spec count = true_count(views, angles)
 
-  require fits_best(views, last_digits(count, views.size))
+  require matches_best(views, last_digits(count, views.size))
 
   spec turn = value_count(views.size)
   spec whole = angles[0].floor_div(100)

@@ -1,4 +1,4 @@
-// Why the search finds the values that fit best.
+// Why the search finds the values that match best.
 //
 // The table holds the least that each position can cost (`table_is_least`), and a value costs just
 // that if its digits are a route of cheapest choices (`route_meets_table`). The pass back up finds
@@ -81,7 +81,7 @@ spec fn is_table(views: [View], table: [Costs], from: Int) -> Bool {
     }
 }
 
-// No value fits better than the table says.
+// No value matches better than the table says.
 proof fn table_is_least(views: [View], table: [Costs], wheel: Int, value: Int, offset: Int) {
   require is_table(views, table, 0), 0 <= wheel <= views.size, -4 <= offset <= 4
   decreases views.size - wheel
@@ -273,7 +273,7 @@ proof fn some_route(table: [Costs], wheel: Int, below: Position) {
   }
 }
 
-// The routes are the values that fit as well as the table says.
+// The routes are the values that match as well as the table says.
 proof fn route_meets_table(views: [View], table: [Costs], wheel: Int, value: Int, offset: Offset) {
   require is_table(views, table, 0), 0 <= wheel < views.size
   require 0 <= value < value_count(views.size - wheel)
@@ -539,7 +539,7 @@ proof fn least_cost_is_met(views: [View], table: [Costs]) {
 
 proof fn best_has_least_cost(views: [View], table: [Costs], value: Int) {
   require is_table(views, table, 0), views.size >= 1, 0 <= value < value_count(views.size)
-  claim fits_best(views, value) == (misfit(views, value) == table[0].least_cost())
+  claim matches_best(views, value) == (misfit(views, value) == table[0].least_cost())
 
   least_cost_is_met(views, table)
   prove every other in 0..value_count(views.size) {
@@ -549,25 +549,25 @@ proof fn best_has_least_cost(views: [View], table: [Costs], value: Int) {
   }
 }
 
-proof fn some_value_fits_best(views: [View], table: [Costs]) {
+proof fn some_value_matches_best(views: [View], table: [Costs]) {
   require is_table(views, table, 0), views.size >= 1
-  claim any value in 0..value_count(views.size) { fits_best(views, value) }
+  claim any value in 0..value_count(views.size) { matches_best(views, value) }
 
   least_cost_is_met(views, table)
   prove every value in 0..value_count(views.size) {
-    if misfit(views, value) == table[0].least_cost() { fits_best(views, value) }
+    if misfit(views, value) == table[0].least_cost() { matches_best(views, value) }
   } by {
     best_has_least_cost(views, table, value)
   }
 }
 
-// These are the values that fit best, of those whose last digit is below a limit.
+// These are the values that match best, of those whose last digit is below a limit.
 spec fn are_best(views: [View], values: [Int], digits: Int) -> Bool {
   (every value in values {
-    0 <= value < value_count(views.size) and fits_best(views, value)
+    0 <= value < value_count(views.size) and matches_best(views, value)
   })
     and every value in 0..value_count(views.size) {
-      if fits_best(views, value) and value.floor_mod(10) < digits { values.has(value) }
+      if matches_best(views, value) and value.floor_mod(10) < digits { values.has(value) }
     }
 }
 
@@ -584,13 +584,15 @@ proof fn best_with_digit(views: [View], table: [Costs], digit: Int, lowest: Posi
   spec rows = table[..views.size]
   claim if lowest == 0 {
     every value in 0..turn {
-      if value.floor_mod(10) == digit { not fits_best(views, value) }
+      if value.floor_mod(10) == digit { not matches_best(views, value) }
     }
   } else if followed(rows, 1, lowest) is some(upper) {
     0 <= 10 * upper + digit < turn
-      and fits_best(views, 10 * upper + digit)
+      and matches_best(views, 10 * upper + digit)
       and every value in 0..turn {
-        if value.floor_mod(10) == digit and fits_best(views, value) { value == 10 * upper + digit }
+        if value.floor_mod(10) == digit and matches_best(views, value) {
+          value == 10 * upper + digit
+        }
       }
   } else {
     is_ambiguous(views)
@@ -599,7 +601,7 @@ proof fn best_with_digit(views: [View], table: [Costs], digit: Int, lowest: Posi
   rests = value_count(views.size - 1)
   prove every value in 0..turn {
     if value.floor_mod(10) == digit {
-      fits_best(views, value) == has_route(rows, 1, lowest, value.floor_div(10))
+      matches_best(views, value) == has_route(rows, 1, lowest, value.floor_div(10))
     }
   } by {
     best_has_least_cost(views, table, value)

@@ -37,7 +37,7 @@ proof fn truth_fits_the_rest(
     )
   }
 
-  true_value_fits(views, angles, -1)
+  true_value_contradicts_only_bad(views, angles, -1)
 }
 
 proof fn digits_repeat(views: [View], wheel: Int, count: Int, offset: Int) {
@@ -132,7 +132,7 @@ proof fn only_bad_sensor_is_learned(
   }
 }
 
-// The true value contradicts no sensor, so neither does the one that fits best.
+// The true value contradicts no sensor, so neither does the one that matches best.
 proof fn healthy_reading_fits(
   set_aside: SensorSet,
   exposures: [Exposure],
@@ -157,6 +157,6 @@ proof fn healthy_reading_fits(
   healthy_meter_reads_right(exposures, thresholds, angles)
   truth_fits_the_rest(set_aside, exposures, thresholds, angles)
   prove every value in 0..turn {
-    if fits_best(views, value) { misfit(views, value) == 0 }
+    if matches_best(views, value) { misfit(views, value) == 0 }
   }
 }
