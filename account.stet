@@ -7,15 +7,16 @@ pub module
 
 part visit, entry, saving
 
-import ./aside { Aside, Evidence, exposures_without, leave_out }
+import ./aside { Aside, Evidence }
 import ./decoder { Reading, Refusal }
-import ./disk { WheelCount, max_wheels }
+import ./disk { WheelCount }
 import ./fits { Run }
 import ./gears { full_turn }
+import ./looks { Looks, leave_out }
 import ./meterwheels { Optics, are_samples, burst }
 import ./misfit { misfit }
-import ./movement { decode_burst, has_moved, two_sensors_flip }
-import ./sensing { Exposure, Thresholds }
+import ./movement { two_sensors_flip }
+import ./sensing { Thresholds }
 import ./sensors { SensorSet }
 import ./suspects { Suspects }
 import ./tally { Tally, TallyError }

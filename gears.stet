@@ -21,7 +21,18 @@ pub data Reach { low: Offset, high: Offset }
 
 const nine = 9 * sectors_per_digit
 
-pub fn sector_at(position: Position) -> Sector { position.floor_mod(sectors_per_turn) }
+pub fn sector_at(position: Position) -> Sector {
+  claim result == position.floor_mod(sectors_per_turn)
+
+  // This is in the inner loop of a visit, where a division would be slower.
+  if position < 0 {
+    position + sectors_per_turn
+  } else if position < sectors_per_turn {
+    position
+  } else {
+    0
+  }
+}
 
 // How far a wheel has turned the next through a perfect gear: a digit for each trip from 9 to 0.
 pub spec fn carried(position: Int) -> Int {

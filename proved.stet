@@ -4,12 +4,13 @@
 
 part proofs/readings, proofs/flowing, proofs/visits
 
-import ./account { Account, EntryError, Visit, decode_without }
-import ./aside { Evidence, exposures_without, leave_out }
+import ./account { Account, EntryError, Visit }
+import ./aside { Evidence }
 import ./creep { Angles, misreading_exists, is_misread, most_passed, next_sector_is_creep, shows }
 import ./disk { Sector, Sensor, Tracks, Wheel, has_track, max_wheels, sectors_per_turn, slots }
 import ./fits { has_fit, has_fit_near_a_carry }
 import ./gears { carried, full_turn }
+import ./looks { Looks, exposures_without, leave_out }
 import ./mechanism {
   all_are_healthy, angle_of, angles_seen, are_geared, are_healthy_besides, are_healthy_but,
   first_sector, is_healthy, is_steady, is_unclear, last_sector, slots_of, turned,
@@ -256,60 +257,56 @@ pub fn bill_never_outruns_the_water(
 // are set aside, a visit sets no other aside. Nor this one, if it's healthy after all.
 pub fn no_healthy_sensor_is_set_aside(
   edit account: Account,
-  exposures: [Exposure],
-  second_look: Exposure,
-  thresholds: Thresholds,
+  looks: Looks,
   angles: [Int],
   wheel: Wheel,
   sensor: Sensor,
 ) {
   spec turn = full_turn(old account.tally.wheels)
   spec before = (old account).set_aside().sensors
-  proved require exposures.size == account.tally.wheels, are_geared(angles)
+  proved require looks.wheels == account.tally.wheels, are_geared(angles)
   proved require are_healthy_besides(
     before.with_sensor(wheel, sensor),
-    exposures,
+    looks.first(),
     angles,
-    thresholds,
+    looks.thresholds,
   )
   proved require account.is_within_reach(angles[0].floor_div(100).floor_mod(turn))
   proved require account.is_within_reach(angles[0].ceil_div(100).floor_mod(turn))
 
-  claim every w in 0..exposures.size {
+  claim every w in 0..looks.wheels {
     every s: Sensor {
       if account.set_aside().has(w, s) and not before.has(w, s) {
-        not is_healthy(exposures[w], s, angles[w], thresholds)
+        not is_healthy(looks.first()[w], s, angles[w], looks.thresholds)
       }
     }
   }
 
-  proof only_bad_sensor_is_learned(account, exposures, thresholds, angles, wheel, sensor)
-  _ = account.settle(exposures, second_look, thresholds) catch _ { return }
+  proof only_bad_sensor_is_learned(account, looks, angles, wheel, sensor)
+  _ = account.settle(looks) catch _ { return }
 }
 
 // Rule 3 for a visit. However many sensors are bad, if they're all set aside, a still meter is
 // refused or read within a count of the last whole one that the lowest wheel passed.
 pub proof fn bad_sensors_set_aside_cost_one_count(
   set_aside: SensorSet,
-  exposures: [Exposure],
-  second_look: Exposure,
-  thresholds: Thresholds,
+  looks: Looks,
   angles: [Int],
 ) {
-  require 1 <= exposures.size, are_geared(angles)
-  require are_healthy_besides(set_aside, exposures, angles, thresholds)
+  require are_geared(angles)
+  require are_healthy_besides(set_aside, looks.first(), angles, looks.thresholds)
 
-  spec turn = value_count(exposures.size)
+  spec turn = value_count(looks.wheels)
   spec whole = angles[0].floor_div(100)
 
-  claim if decode_without(set_aside, exposures, second_look, thresholds) returns reading {
+  claim if looks.without(set_aside).decode() returns reading {
     reading.value == (whole - 1).floor_mod(turn)
       or reading.value == whole.floor_mod(turn)
       or reading.value == (whole + 1).floor_mod(turn)
   }
 
-  views = views_of(exposures_without(set_aside, exposures), thresholds)
-  truth_fits_the_rest(set_aside, exposures, thresholds, angles)
+  views = looks.views_without(set_aside)
+  truth_fits_the_rest(set_aside, looks, angles)
   prove every value in 0..turn {
     if is_the_reading(views, value) {
       value == (whole - 1).floor_mod(turn)
@@ -323,61 +320,46 @@ pub proof fn bad_sensors_set_aside_cost_one_count(
 
 // Rule 9. Whatever the sensors, the light and the water do, a visit only ever moves the bill to a
 // value that fits its first look, leaving out the sensors that were already set aside.
-pub fn billed_value_fits(
-  edit account: Account,
-  exposures: [Exposure],
-  second_look: Exposure,
-  thresholds: Thresholds,
-) {
-  proved require exposures.size == account.tally.wheels
+pub fn billed_value_fits(edit account: Account, looks: Looks) {
+  proved require looks.wheels == account.tally.wheels
 
-  spec views = views_of(exposures_without((old account).set_aside().sensors, exposures), thresholds)
+  spec views = looks.views_without((old account).set_aside().sensors)
   claim identical(account.tally, old account.tally) or misfit(views, account.tally.billed_to) == 0
 
-  _ = account.settle(exposures, second_look, thresholds) catch _ { return }
+  _ = account.settle(looks) catch _ { return }
 }
 
 // Rule 10. If a meter stands still within reach, with healthy sensors and none set aside, the visit
 // is accepted.
-pub fn healthy_meter_is_accepted(
-  edit account: Account,
-  exposures: [Exposure],
-  second_look: Exposure,
-  thresholds: Thresholds,
-  angles: [Int],
-) -> Visit fails Refusal | TallyError {
+pub fn healthy_meter_is_accepted(edit account: Account, looks: Looks, angles: [Int]) -> Visit
+    fails Refusal | TallyError {
   spec turn = full_turn(old account.tally.wheels)
-  proved require exposures.size == account.tally.wheels, are_geared(angles)
-  proved require are_healthy_but(-1, 0, exposures, angles, thresholds)
-  proved require are_healthy_but(-1, 0, [second_look], angles[..1], thresholds)
+  proved require looks.wheels == account.tally.wheels, are_geared(angles)
+  proved require are_healthy_but(-1, 0, looks.first(), angles, looks.thresholds)
+  proved require are_healthy_but(-1, 0, [looks.second()], angles[..1], looks.thresholds)
   proved require account.set_aside().is_empty()
   proved require account.is_within_reach(angles[0].floor_div(100).floor_mod(turn))
   proved require account.is_within_reach(angles[0].ceil_div(100).floor_mod(turn))
 
   claim succeeds
 
-  proof healthy_reading_fits(account.aside.sensors(), exposures, second_look, thresholds, angles)
-  account.settle(exposures, second_look, thresholds)
+  proof healthy_reading_fits(account.aside.sensors(), looks, angles)
+  account.settle(looks)
 }
 
 // With nothing set aside, a visit's read is `read`'s, so rules 1 to 3 carry over.
-pub proof fn nothing_set_aside_changes_nothing(
-  set_aside: SensorSet,
-  exposures: [Exposure],
-  second_look: Exposure,
-  thresholds: Thresholds,
-) {
-  require 1 <= exposures.size <= max_wheels, set_aside.is_empty()
+pub proof fn nothing_set_aside_changes_nothing(set_aside: SensorSet, looks: Looks) {
+  require set_aside.is_empty()
 
-  claim if decode_burst(exposures, second_look, thresholds) returns reading {
-    decode_without(set_aside, exposures, second_look, thresholds) returns reading
+  claim if decode_burst(looks.first(), looks.second(), looks.thresholds) returns reading {
+    looks.without(set_aside).decode() returns reading
   }
 
-  claim if decode_burst(exposures, second_look, thresholds) fails refusal {
-    decode_without(set_aside, exposures, second_look, thresholds) fails refusal
+  claim if decode_burst(looks.first(), looks.second(), looks.thresholds) fails refusal {
+    looks.without(set_aside).decode() fails refusal
   }
 
-  prove exposures_without(set_aside, exposures) == exposures
+  prove exposures_without(set_aside, looks.first()) == looks.first()
 }
 
 // The run that a visit learns from has just the values that its tally would accept.

@@ -21,14 +21,14 @@ pub fn Account.visit(edit self, allowance: Size, thresholds: Thresholds = Thresh
   claim never uses Optics except [burst]
 
   // If every sample is answered, it does what `settle` does with those levels and thresholds.
-  claim before Account.settle(account, given, second_look, used) {
+  claim before Account.settle(account, looks) {
     identical(account, Account { ..old self, allowed: sum })
-      and used == thresholds
-      and are_samples(Optics.sample.calls, given + [second_look])
+      and looks.thresholds == thresholds
+      and are_samples(Optics.sample.calls, looks.first() + [looks.second()])
   }
 
-  claim every Account.settle(left, _, _, _) returned _ { identical(self, left) }
-  claim every Account.settle(left, _, _, _) failed _ { identical(self, left) }
+  claim every Account.settle(left, _) returned _ { identical(self, left) }
+  claim every Account.settle(left, _) failed _ { identical(self, left) }
   claim if succeeds { Account.settle returned result }
   claim if fails error { Account.settle failed error or Optics.sample returned none }
   claim if Account.settle never called {
@@ -43,40 +43,34 @@ pub fn Account.visit(edit self, allowance: Size, thresholds: Thresholds = Thresh
 
   wheels = @tally.wheels
   @allowed = min(@allowed + allowance, half_turn(wheels))
-  looks = burst(wheels)
-  @settle(looks[..wheels], looks[wheels], thresholds)
+  @settle(Looks { wheels, exposures: burst(wheels), thresholds })
 }
 
 // The rest of a visit, once its allowance is counted and the power is off.
-internal fn Account.settle(
-  edit self,
-  exposures: [Exposure],
-  second_look: Exposure,
-  thresholds: Thresholds,
-) -> Visit fails Refusal | TallyError {
-  require exposures.size == @tally.wheels
+internal fn Account.settle(edit self, looks: Looks) -> Visit fails Refusal | TallyError {
+  require looks.wheels == @tally.wheels
 
   spec before = old self
   spec turn = full_turn(before.tally.wheels)
   spec left_out = before.aside.sensors()
-  spec first_look = Evidence { exposures, thresholds, reach: before.reach() }
   spec moved = two_sensors_flip(
-    leave_out(left_out, 0, exposures[0]),
-    leave_out(left_out, 0, second_look),
-    thresholds,
+    leave_out(left_out, 0, looks.first()[0]),
+    leave_out(left_out, 0, looks.second()),
+    looks.thresholds,
   )
-  spec learned = if moved { before.aside } else { before.aside.after(first_look) }
+  spec evidence = Evidence { looks, reach: before.reach() }
+  spec learned = if moved { before.aside } else { before.aside.after(evidence) }
 
-  claim if decode_without(left_out, exposures, second_look, thresholds) fails refusal {
+  claim if looks.without(left_out).decode() fails refusal {
     fails Refusal(given)
       and given == refusal
       and @aside == if refusal.reason == :ambiguous { learned } else { before.aside }
   }
 
-  claim if decode_without(left_out, exposures, second_look, thresholds) returns reading {
+  claim if looks.without(left_out).decode() returns reading {
     passed = before.counts_to(reading.value)
     @aside == learned
-      and if misfit(first_look.views(left_out), reading.value) > 0 {
+      and if misfit(looks.views_without(left_out), reading.value) > 0 {
         fails Refusal(given)
           and given == Refusal { reason: :contradicted, suspects: reading.suspects }
       } else if before.is_within_reach(reading.value) {
@@ -97,59 +91,39 @@ internal fn Account.settle(
       and @allowed == 0
   }
 
-  evidence = Evidence { exposures, thresholds, reach: @reach() }
-  reading = decode_without(@aside.sensors(), exposures, second_look, thresholds) catch refusal {
-    if refusal.reason == :ambiguous { @learn(evidence, second_look) }
-    fail refusal
-  }
+  // The visit is judged without the sensors that were aside when it began. What it learns only
+  // counts from the next one.
+  kept = looks.without(@aside.sensors())
+  finding = finding_in(kept)
+  if can_learn(finding, kept) { @aside = @aside.after(Evidence { looks, reach: @reach() }) }
 
-  // What's learned only counts from the next visit, but has to stay if this one fails.
-  is_fit = evidence.is_fit(@aside.sensors(), reading.value)
-  @learn(evidence, second_look)
-  if not is_fit {
-    fail Refusal { reason: :contradicted, suspects: reading.suspects }
+  match finding {
+    :refused(refusal) => fail refusal
+    :fits(reading) => {
+      added = @tally.record(reading.value, @limit())
+      @allowed = 0
+      Visit { reading, added }
+    }
   }
-
-  added = @tally.record(reading.value, @limit())
-  @allowed = 0
-  Visit { reading, added }
 }
 
-// Even movement that a read lets off teaches nothing, since a wheel that went back through a carry,
-// or most of the way round, can look as if it stayed clear of one.
-fn Account.learn(edit self, evidence: Evidence, second_look: Exposure) {
-  require evidence.exposures.size == @tally.wheels
+// What a visit's looks show. A refusal is kept as a value, since the visit may yet learn from it.
+type Finding = fits(Reading) | refused(Refusal)
 
-  first = leave_out(@aside.sensors(), 0, evidence.exposures[0])
-  second = leave_out(@aside.sensors(), 0, second_look)
-  if has_moved(first, second, evidence.thresholds) { return }
-  @aside = @aside.after(evidence)
+fn finding_in(looks: Looks) -> Finding {
+  reading = looks.decode() catch refusal { return :refused(refusal) }
+  if looks.is_fit(reading.value) { return :fits(reading) }
+  :refused(Refusal { reason: :contradicted, suspects: reading.suspects })
 }
 
-// A burst's reading, as it would be if these sensors were saturated at both looks.
-internal fn decode_without(
-  left_out: SensorSet,
-  exposures: [Exposure],
-  second_look: Exposure,
-  thresholds: Thresholds,
-) -> Reading fails Refusal {
-  require 1 <= exposures.size <= max_wheels
-
-  spec first = exposures_without(left_out, exposures)
-  spec second = leave_out(left_out, 0, second_look)
-  claim if succeeds { 0 <= result.value < full_turn(exposures.size) }
-  claim if succeeds { decode_burst(first, second, thresholds) returns result }
-  claim if fails refusal { decode_burst(first, second, thresholds) fails refusal }
-
-  var kept = [second_look; max_wheels]
-  for wheel, exposure in exposures {
-    invariant every lower in 0..wheel { kept[lower] == first[lower] }
-
-    kept[wheel] = leave_out(left_out, wheel, exposure)
+fn can_learn(finding: Finding, looks: Looks) -> Bool {
+  if finding is :refused(refusal) and refusal.reason is not :ambiguous | :contradicted {
+    return false
   }
 
-  prove kept[..exposures.size] == first
-  decode_burst(kept[..exposures.size], leave_out(left_out, 0, second_look), thresholds)
+  // Even movement that a read lets off teaches nothing, since a wheel that went back through a
+  // carry, or most of the way round, can look as if it stayed clear of one.
+  not looks.lowest_wheel_moved()
 }
 
 pub spec fn Account.is_within_reach(self, value: Int) -> Bool {

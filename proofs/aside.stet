@@ -32,7 +32,8 @@ spec fn Evidence.blames_only(
   wheel: Int,
   sensor: Int,
 ) -> Bool {
-  if found is some((w, s)) and has_fit_near_a_carry(@views(left_out.with_sensor(w, s)), @reach) {
+  if found is some((w, s))
+      and has_fit_near_a_carry(@looks.views_without(left_out.with_sensor(w, s)), @reach) {
     return false
   }
 

@@ -17,22 +17,17 @@ proof fn unclear_sensors_are_not_wrong(exposure: Exposure, thresholds: Threshold
   beam_has_one_edge(angle)
 }
 
-proof fn truth_fits_the_rest(
-  left_out: SensorSet,
-  exposures: [Exposure],
-  thresholds: Thresholds,
-  angles: [Int],
-) {
-  require exposures.size >= 1, are_geared(angles)
-  require are_healthy_besides(left_out, exposures, angles, thresholds)
+proof fn truth_fits_the_rest(left_out: SensorSet, looks: Looks, angles: [Int]) {
+  require are_geared(angles)
+  require are_healthy_besides(left_out, looks.first(), angles, looks.thresholds)
 
-  spec views = views_of(exposures_without(left_out, exposures), thresholds)
+  spec views = looks.views_without(left_out)
   claim misfit(views, last_digits(true_count(views, angles), views.size)) == 0
 
   prove every wheel in 0..views.size { true_cost(views[wheel], angles[wheel]) == 0 } by {
     unclear_sensors_are_not_wrong(
-      leave_out(left_out, wheel, exposures[wheel]),
-      thresholds,
+      leave_out(left_out, wheel, looks.first()[wheel]),
+      looks.thresholds,
       angles[wheel],
     )
   }
@@ -74,24 +69,19 @@ proof fn a_turn_later_fits_alike(views: [View], count: Int) {
 }
 
 // With every bad sensor left out, a value fits, and it's within reach if the meter is.
-proof fn truth_is_within_reach(
-  account: Account,
-  left_out: SensorSet,
-  evidence: Evidence,
-  angles: [Int],
-) {
+proof fn truth_is_within_reach(account: Account, left_out: SensorSet, looks: Looks, angles: [Int]) {
   spec turn = full_turn(account.tally.wheels)
 
-  require evidence.exposures.size == account.tally.wheels, are_geared(angles)
-  require are_healthy_besides(left_out, evidence.exposures, angles, evidence.thresholds)
+  require looks.wheels == account.tally.wheels, are_geared(angles)
+  require are_healthy_besides(left_out, looks.first(), angles, looks.thresholds)
   require account.is_within_reach(angles[0].floor_div(100).floor_mod(turn))
   require account.is_within_reach(angles[0].ceil_div(100).floor_mod(turn))
 
-  spec views = evidence.views(left_out)
-  claim has_fit(views, evidence.register()) and has_fit(views, account.reach())
+  spec views = looks.views_without(left_out)
+  claim has_fit(views, looks.register()) and has_fit(views, account.reach())
 
   count = true_count(views, angles)
-  truth_fits_the_rest(left_out, evidence.exposures, evidence.thresholds, angles)
+  truth_fits_the_rest(left_out, looks, angles)
   turn_is_value_count(views.size)
   last_digits_wrap(count, views.size)
   prove count == angles[0].floor_div(100) or count == angles[0].ceil_div(100)
@@ -100,8 +90,7 @@ proof fn truth_is_within_reach(
 
 proof fn only_bad_sensor_is_learned(
   account: Account,
-  exposures: [Exposure],
-  thresholds: Thresholds,
+  looks: Looks,
   angles: [Int],
   wheel: Wheel,
   sensor: Sensor,
@@ -109,53 +98,52 @@ proof fn only_bad_sensor_is_learned(
   spec turn = full_turn(account.tally.wheels)
   spec before = account.aside.sensors()
 
-  require exposures.size == account.tally.wheels, are_geared(angles)
-  require are_healthy_besides(before.with_sensor(wheel, sensor), exposures, angles, thresholds)
+  require looks.wheels == account.tally.wheels, are_geared(angles)
+  require are_healthy_besides(
+    before.with_sensor(wheel, sensor),
+    looks.first(),
+    angles,
+    looks.thresholds,
+  )
   require account.is_within_reach(angles[0].floor_div(100).floor_mod(turn))
   require account.is_within_reach(angles[0].ceil_div(100).floor_mod(turn))
 
-  spec evidence = Evidence { exposures, thresholds, reach: account.reach() }
-  claim every w in 0..exposures.size {
+  spec evidence = Evidence { looks, reach: account.reach() }
+  claim every w in 0..looks.wheels {
     every s: Sensor {
       if account.aside.after(evidence).sensors().has(w, s) and not before.has(w, s) {
-        not is_healthy(exposures[w], s, angles[w], thresholds)
+        not is_healthy(looks.first()[w], s, angles[w], looks.thresholds)
       }
     }
   }
 
-  if are_healthy_besides(before, exposures, angles, thresholds) {
-    truth_is_within_reach(account, before, evidence, angles)
+  if are_healthy_besides(before, looks.first(), angles, looks.thresholds) {
+    truth_is_within_reach(account, before, looks, angles)
   } else {
-    truth_is_within_reach(account, before.with_sensor(wheel, sensor), evidence, angles)
+    truth_is_within_reach(account, before.with_sensor(wheel, sensor), looks, angles)
     prove evidence.blames(before, wheel, sensor)
-    prove not is_healthy(exposures[wheel], sensor, angles[wheel], thresholds)
+    prove not is_healthy(looks.first()[wheel], sensor, angles[wheel], looks.thresholds)
   }
 }
 
 // The true value contradicts no sensor, so neither does the one that matches best.
-proof fn healthy_reading_fits(
-  set_aside: SensorSet,
-  exposures: [Exposure],
-  second_look: Exposure,
-  thresholds: Thresholds,
-  angles: [Int],
-) {
-  require 1 <= exposures.size <= max_wheels, are_geared(angles), set_aside.is_empty()
-  require are_healthy_but(-1, 0, exposures, angles, thresholds)
-  require are_healthy_but(-1, 0, [second_look], angles[..1], thresholds)
+proof fn healthy_reading_fits(set_aside: SensorSet, looks: Looks, angles: [Int]) {
+  require are_geared(angles), set_aside.is_empty()
+  require are_healthy_but(-1, 0, looks.first(), angles, looks.thresholds)
+  require are_healthy_but(-1, 0, [looks.second()], angles[..1], looks.thresholds)
 
-  spec turn = full_turn(exposures.size)
-  spec views = views_of(exposures_without(set_aside, exposures), thresholds)
-  claim decode_without(set_aside, exposures, second_look, thresholds) returns reading
+  spec turn = full_turn(looks.wheels)
+  spec views = looks.views_without(set_aside)
+  claim looks.without(set_aside).decode() returns reading
     and misfit(views, reading.value) == 0
     and (reading.value == angles[0].floor_div(100).floor_mod(turn)
       or reading.value == angles[0].ceil_div(100).floor_mod(turn))
 
-  prove exposures_without(set_aside, exposures) == exposures
-  turn_is_value_count(exposures.size)
-  still_meter_is_always_read(exposures, second_look, thresholds, angles, -1, 0)
-  healthy_meter_reads_right(exposures, thresholds, angles)
-  truth_fits_the_rest(set_aside, exposures, thresholds, angles)
+  prove exposures_without(set_aside, looks.first()) == looks.first()
+  turn_is_value_count(looks.wheels)
+  still_meter_is_always_read(looks.first(), looks.second(), looks.thresholds, angles, -1, 0)
+  healthy_meter_reads_right(looks.first(), looks.thresholds, angles)
+  truth_fits_the_rest(set_aside, looks, angles)
   prove every value in 0..turn {
     if matches_best(views, value) { misfit(views, value) == 0 }
   }
