@@ -70,8 +70,16 @@ pub spec fn is_healthy(
   }
 }
 
-pub spec fn all_are_healthy(exposure: Exposure, angle: Int, thresholds: Thresholds) -> Bool {
+// Every sensor of one wheel is healthy, at one look.
+pub spec fn is_healthy_look(exposure: Exposure, angle: Int, thresholds: Thresholds) -> Bool {
   every sensor: Sensor { is_healthy(exposure, sensor, angle, thresholds) }
+}
+
+// Every sensor of every wheel is healthy.
+pub spec fn are_healthy(exposures: [Exposure], angles: [Int], thresholds: Thresholds) -> Bool {
+  angles.size == exposures.size and every wheel in 0..exposures.size {
+    is_healthy_look(exposures[wheel], angles[wheel], thresholds)
+  }
 }
 
 // Every sensor but one is healthy, and that one may give any levels at all.

@@ -12,8 +12,8 @@ import ./fits { has_fit, has_fit_near_a_carry }
 import ./gears { carried, full_turn }
 import ./looks { Looks, exposures_without, leave_out }
 import ./mechanism {
-  all_are_healthy, angle_of, angles_seen, are_geared, are_healthy_besides, are_healthy_but,
-  first_sector, is_healthy, is_steady, is_unclear, last_sector, slots_of, turned,
+  angle_of, angles_seen, are_geared, are_healthy, are_healthy_besides, are_healthy_but,
+  first_sector, is_healthy, is_healthy_look, is_steady, is_unclear, last_sector, slots_of, turned,
 }
 import ./meterwheels {
   Exposure, Optics, Reading, Refusal, Tally, TallyError, Thresholds, WheelCount, decode, read,
@@ -25,6 +25,31 @@ import ./misfit {
 import ./movement { decode_burst, flips, is_clear_of_a_carry, two_sensors_flip }
 import ./sensing { View, views_of }
 import ./sensors { SensorSet }
+
+// Whether a value is the one just before or just after an angle of the lowest wheel, on a register
+// that has this many values.
+spec fn is_just_before_or_after(value: Int, angle: Int, turn: Int) -> Bool {
+  require turn >= 1
+
+  value == angle.floor_div(100).floor_mod(turn) or value == angle.ceil_div(100).floor_mod(turn)
+}
+
+// Whether a value is within a count of the last whole one that the lowest wheel passed.
+spec fn is_within_a_count(value: Int, angle: Int, turn: Int) -> Bool {
+  require turn >= 1
+
+  whole = angle.floor_div(100)
+  value == (whole - 1).floor_mod(turn)
+    or value == whole.floor_mod(turn)
+    or value == (whole + 1).floor_mod(turn)
+}
+
+// A meter that's between two values is within an account's reach if both are.
+spec fn stands_within_reach(account: Account, angle: Int) -> Bool {
+  turn = full_turn(account.tally.wheels)
+  account.is_within_reach(angle.floor_div(100).floor_mod(turn))
+    and account.is_within_reach(angle.ceil_div(100).floor_mod(turn))
+}
 
 // No answer from the optics makes `read` panic. The claim can't go on `read` itself, where it would
 // cover each program's provider too, and the simulator panics on purpose.
@@ -42,23 +67,18 @@ pub proof fn healthy_meter_reads_right(
   thresholds: Thresholds,
   angles: [Int],
 ) {
-  require 1 <= exposures.size <= max_wheels, angles.size == exposures.size, are_geared(angles)
-  require every wheel in 0..exposures.size {
-    every sensor: Sensor {
-      is_healthy(exposures[wheel], sensor, angles[wheel], thresholds)
-    }
-  }
+  require 1 <= exposures.size <= max_wheels, are_geared(angles)
+  require are_healthy(exposures, angles, thresholds)
 
   spec turn = value_count(exposures.size)
   spec value = decode(exposures, thresholds).value
   claim decode(exposures, thresholds) succeeds
-  claim value == angles[0].floor_div(100).floor_mod(turn)
-    or value == angles[0].ceil_div(100).floor_mod(turn)
+  claim is_just_before_or_after(value, angles[0], turn)
 
   views = views_of(exposures, thresholds)
-  wheels_are_seen(exposures, thresholds, angles, -1, 0)
-  best_values_are_near(views, angles, -1)
-  no_distant_tie(views, angles, -1)
+  wheels_are_seen(exposures, thresholds, angles, no_wheel, 0)
+  best_values_are_near(views, angles, no_wheel)
+  no_distant_tie(views, angles, no_wheel)
   last_digits_wrap(angles[0].floor_div(100), views.size)
 }
 
@@ -93,22 +113,14 @@ pub proof fn one_bad_sensor_costs_one_count(
   require are_healthy_but(wheel, sensor, exposures, angles, thresholds)
 
   spec turn = value_count(exposures.size)
-  spec whole = angles[0].floor_div(100)
-
   claim if decode(exposures, thresholds) returns reading {
-    reading.value == (whole - 1).floor_mod(turn)
-      or reading.value == whole.floor_mod(turn)
-      or reading.value == (whole + 1).floor_mod(turn)
+    is_within_a_count(reading.value, angles[0], turn)
   }
 
   views = views_of(exposures, thresholds)
   wheels_are_seen(exposures, thresholds, angles, wheel, sensor)
   prove every value in 0..turn {
-    if is_the_reading(views, value) {
-      value == (whole - 1).floor_mod(turn)
-        or value == whole.floor_mod(turn)
-        or value == (whole + 1).floor_mod(turn)
-    }
+    if is_the_reading(views, value) { is_within_a_count(value, angles[0], turn) }
   } by {
     reading_is_within_a_count(views, angles, wheel, value)
   }
@@ -130,45 +142,44 @@ pub proof fn one_unclear_sensor_is_outvoted(
   claim decode(exposures, thresholds) succeeds
 
   wheels_are_seen(exposures, thresholds, angles, wheel, sensor)
-  unclear_is_not_wrong(exposures[wheel], thresholds, angles[wheel], sensor)
+  unclear_sensors_are_not_wrong(exposures[wheel], thresholds, angles[wheel])
   no_distant_tie(views_of(exposures, thresholds), angles, wheel)
 }
 
-// Rule 1 for `read`. The second look never costs a still meter its reading, even if it's on an
-// edge, and has one sensor that gives no clear verdict. The wheel is -1 if there's no such sensor.
+// Rule 1 for `read`. The second look never costs a still, healthy meter its reading, even if it's
+// on an edge.
 pub proof fn still_meter_is_always_read(
   exposures: [Exposure],
   second_look: Exposure,
   thresholds: Thresholds,
   angles: [Int],
-  wheel: Int,
-  sensor: Sensor,
 ) {
-  require -1 <= wheel < exposures.size, 1 <= exposures.size <= max_wheels, are_geared(angles)
-  require are_healthy_but(wheel, sensor, exposures, angles, thresholds)
-  require are_healthy_but(wheel, sensor, [second_look], angles[..1], thresholds)
-  require wheel == -1 or is_unclear(exposures[wheel], sensor, thresholds)
+  require 1 <= exposures.size <= max_wheels, are_geared(angles)
+  require are_healthy(exposures, angles, thresholds)
+  require is_healthy_look(second_look, angles[0], thresholds)
 
   claim decode_burst(exposures, second_look, thresholds) succeeds
 
-  views = views_of(exposures, thresholds)
-  wheels_are_seen(exposures, thresholds, angles, wheel, sensor)
-  if wheel >= 0 {
-    unclear_is_not_wrong(exposures[wheel], thresholds, angles[wheel], sensor)
-  }
+  second_look_costs_nothing(exposures, second_look, thresholds, angles, no_wheel, 0)
+}
 
-  no_distant_tie(views, angles, wheel)
-  true_value_contradicts_only_bad(views, angles, -1)
-  prove every value in 0..value_count(views.size) {
-    if matches_best(views, value) { misfit(views, value) == 0 }
-  }
+// The second look doesn't cost a still meter its reading if one sensor gives no clear verdict.
+pub proof fn still_meter_is_read_with_one_unclear_sensor(
+  exposures: [Exposure],
+  second_look: Exposure,
+  thresholds: Thresholds,
+  angles: [Int],
+  wheel: Wheel,
+  sensor: Sensor,
+) {
+  require wheel < exposures.size <= max_wheels, are_geared(angles)
+  require are_healthy_but(wheel, sensor, exposures, angles, thresholds)
+  require are_healthy_but(wheel, sensor, [second_look], angles[..1], thresholds)
+  require is_unclear(exposures[wheel], sensor, thresholds)
 
-  // Only a sensor on an edge can flip, and a beam has one edge at most.
-  beam_has_one_edge(angles[0])
-  edges = slots_of(first_sector(angles[0])) ^ slots_of(last_sector(angles[0]))
-  prove every each: Sensor {
-    if flips(exposures[0], second_look, each, thresholds) { has_track(edges, each) }
-  }
+  claim decode_burst(exposures, second_look, thresholds) succeeds
+
+  second_look_costs_nothing(exposures, second_look, thresholds, angles, wheel, sensor)
 }
 
 // Rule 1 with the water running. At up to eight counts in a burst, a healthy meter is refused, or
@@ -184,13 +195,12 @@ pub proof fn flowing_meter_reads_right(
 
   require 1 <= wheels <= max_wheels, play.size == wheels, is_steady(waters, play)
   require waters[wheels] - waters[0] <= 8_00
-  require are_healthy_but(-1, -1, exposures, angles_seen(waters, play), thresholds)
-  require all_are_healthy(second_look, waters[wheels], thresholds)
+  require are_healthy(exposures, angles_seen(waters, play), thresholds)
+  require is_healthy_look(second_look, waters[wheels], thresholds)
 
   spec turn = value_count(wheels)
   claim if decode_burst(exposures, second_look, thresholds) returns reading {
-    reading.value == waters[0].floor_div(100).floor_mod(turn)
-      or reading.value == waters[0].ceil_div(100).floor_mod(turn)
+    is_just_before_or_after(reading.value, waters[0], turn)
   }
 
   if not two_sensors_flip(exposures[0], second_look, thresholds) {
@@ -262,7 +272,6 @@ pub fn no_healthy_sensor_is_set_aside(
   wheel: Wheel,
   sensor: Sensor,
 ) {
-  spec turn = full_turn(old account.tally.wheels)
   spec before = (old account).set_aside().sensors
   proved require looks.wheels == account.tally.wheels, are_geared(angles)
   proved require are_healthy_besides(
@@ -271,8 +280,7 @@ pub fn no_healthy_sensor_is_set_aside(
     angles,
     looks.thresholds,
   )
-  proved require account.is_within_reach(angles[0].floor_div(100).floor_mod(turn))
-  proved require account.is_within_reach(angles[0].ceil_div(100).floor_mod(turn))
+  proved require stands_within_reach(account, angles[0])
 
   claim every w in 0..looks.wheels {
     every s: Sensor {
@@ -297,22 +305,14 @@ pub proof fn bad_sensors_set_aside_cost_one_count(
   require are_healthy_besides(set_aside, looks.first(), angles, looks.thresholds)
 
   spec turn = value_count(looks.wheels)
-  spec whole = angles[0].floor_div(100)
-
   claim if looks.without(set_aside).decode() returns reading {
-    reading.value == (whole - 1).floor_mod(turn)
-      or reading.value == whole.floor_mod(turn)
-      or reading.value == (whole + 1).floor_mod(turn)
+    is_within_a_count(reading.value, angles[0], turn)
   }
 
   views = looks.views_without(set_aside)
   truth_fits_the_rest(set_aside, looks, angles)
   prove every value in 0..turn {
-    if is_the_reading(views, value) {
-      value == (whole - 1).floor_mod(turn)
-        or value == whole.floor_mod(turn)
-        or value == (whole + 1).floor_mod(turn)
-    }
+    if is_the_reading(views, value) { is_within_a_count(value, angles[0], turn) }
   } by {
     reading_is_beside_the_truth(views, angles, value)
   }
@@ -333,13 +333,11 @@ pub fn billed_value_fits(edit account: Account, looks: Looks) {
 // is accepted.
 pub fn healthy_meter_is_accepted(edit account: Account, looks: Looks, angles: [Int]) -> Visit
     fails Refusal | TallyError {
-  spec turn = full_turn(old account.tally.wheels)
   proved require looks.wheels == account.tally.wheels, are_geared(angles)
-  proved require are_healthy_but(-1, 0, looks.first(), angles, looks.thresholds)
-  proved require are_healthy_but(-1, 0, [looks.second()], angles[..1], looks.thresholds)
+  proved require are_healthy(looks.first(), angles, looks.thresholds)
+  proved require is_healthy_look(looks.second(), angles[0], looks.thresholds)
   proved require account.set_aside().is_empty()
-  proved require account.is_within_reach(angles[0].floor_div(100).floor_mod(turn))
-  proved require account.is_within_reach(angles[0].ceil_div(100).floor_mod(turn))
+  proved require stands_within_reach(account, angles[0])
 
   claim succeeds
 

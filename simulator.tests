@@ -1,4 +1,4 @@
-import ./mechanism { all_are_healthy, angles_seen, are_geared, are_healthy_but, is_steady }
+import ./mechanism { is_healthy_look, angles_seen, are_geared, are_healthy, is_steady }
 import ./meterwheels { Exposure, Refusal, Thresholds, read }
 import ./tests/meters { worn }
 
@@ -79,7 +79,7 @@ test "a still simulated meter is the kind that the proofs assume" (seed: u32) {
   meter.stray_light = u16(rng.below(2500))
   angles = List.filled_by(4, wheel => meter.angle(wheel))
   exposures = meter.looks()[..4]
-  claim are_geared(angles) and are_healthy_but(-1, -1, exposures, angles, Thresholds {})
+  claim are_geared(angles) and are_healthy(exposures, angles, Thresholds {})
 }
 
 test "a simulated meter with running water is the kind that the proofs assume" (seed: u32) {
@@ -91,6 +91,6 @@ test "a simulated meter with running water is the kind that the proofs assume" (
   play = List.filled_by(4, wheel => Int(meter.play[wheel]))
   looks = meter.looks()
   claim is_steady(waters, play)
-    and are_healthy_but(-1, -1, looks[..4], angles_seen(waters, play), Thresholds {})
-    and all_are_healthy(looks[4], waters[4], Thresholds {})
+    and are_healthy(looks[..4], angles_seen(waters, play), Thresholds {})
+    and is_healthy_look(looks[4], waters[4], Thresholds {})
 }

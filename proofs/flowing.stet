@@ -6,7 +6,7 @@
 part of proved
 
 proof fn healthy_view_shows(exposure: Exposure, thresholds: Thresholds, angle: Int) {
-  require all_are_healthy(exposure, angle, thresholds)
+  require is_healthy_look(exposure, angle, thresholds)
   claim shows(exposure.view(thresholds), angle)
 
   view_agrees(exposure, thresholds, angle, 0)
@@ -86,14 +86,14 @@ spec fn carries_nothing(start: Int, end: Int) -> Bool {
 }
 
 proof fn lone_wheel_is_near(look: Exposure, thresholds: Thresholds, angle: Int) {
-  require all_are_healthy(look, angle, thresholds)
+  require is_healthy_look(look, angle, thresholds)
   claim if decode([look], thresholds) returns reading {
     reading.value == first_sector(angle).floor_div(4).floor_mod(10)
       or reading.value == last_sector(angle).floor_div(4).floor_mod(10)
   }
 
-  wheels_are_seen([look], thresholds, [angle], -1, 0)
-  best_values_are_near(views_of([look], thresholds), [angle], -1)
+  wheels_are_seen([look], thresholds, [angle], no_wheel, 0)
+  best_values_are_near(views_of([look], thresholds), [angle], no_wheel)
 }
 
 proof fn clear_wheel_carries_nothing(
@@ -103,7 +103,7 @@ proof fn clear_wheel_carries_nothing(
   start: Int,
   end: Int,
 ) {
-  require all_are_healthy(first, start, thresholds), all_are_healthy(second, end, thresholds)
+  require is_healthy_look(first, start, thresholds), is_healthy_look(second, end, thresholds)
   require 0 <= end - start <= 8_00, is_clear_of_a_carry(first, second, thresholds)
   claim carries_nothing(start, end)
 
@@ -119,7 +119,7 @@ proof fn unmoved_wheel_crept(
   start: Int,
   end: Int,
 ) {
-  require all_are_healthy(first, start, thresholds), all_are_healthy(second, end, thresholds)
+  require is_healthy_look(first, start, thresholds), is_healthy_look(second, end, thresholds)
   require 0 <= end - start <= 8_00, not two_sensors_flip(first, second, thresholds)
   claim end - start <= most_passed(start, second.view(thresholds)) <= 53
 
@@ -197,17 +197,15 @@ proof fn wrong_value_is_a_misreading(
     play.size == wheels,
     is_steady(waters, play),
     waters[wheels] - waters[0] <= 8_00
-  require are_healthy_but(-1, -1, exposures, angles, thresholds)
-  require all_are_healthy(second_look, waters[wheels], thresholds)
+  require are_healthy(exposures, angles, thresholds)
+  require is_healthy_look(second_look, waters[wheels], thresholds)
   require not two_sensors_flip(exposures[0], second_look, thresholds)
 
   spec views = views_of(exposures, thresholds)
   spec last = second_look.view(thresholds)
   spec turn = value_count(wheels)
   claim every value in 0..turn {
-    value == waters[0].floor_div(100).floor_mod(turn)
-      or value == waters[0].ceil_div(100).floor_mod(turn)
-      or misreading_exists(views, last, value)
+    is_just_before_or_after(value, waters[0], turn) or misreading_exists(views, last, value)
   }
 
   unmoved_wheel_crept(exposures[0], second_look, thresholds, waters[0], waters[wheels])
@@ -226,9 +224,7 @@ proof fn wrong_value_is_a_misreading(
   last_digits_wrap(waters[0].floor_div(100), wheels)
   last_digits_wrap(waters[0].ceil_div(100), wheels)
   prove every value in 0..turn {
-    value == waters[0].floor_div(100).floor_mod(turn)
-      or value == waters[0].ceil_div(100).floor_mod(turn)
-      or misreading_exists(views, last, value)
+    is_just_before_or_after(value, waters[0], turn) or misreading_exists(views, last, value)
   } by {
     prove is_misread(views, last, Angles { all: angles }.all, value)
   }

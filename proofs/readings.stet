@@ -6,6 +6,9 @@
 
 part of proved
 
+// The lemmas here take the wheel that has a bad sensor, or this if every sensor is healthy.
+const no_wheel = -1
+
 // Whether a sector is within some slack of those under a wheel's beams.
 spec fn is_near(sector: Int, angle: Int, slack: Int) -> Bool {
   first_sector(angle) - slack <= sector <= last_sector(angle) + slack
@@ -160,13 +163,13 @@ proof fn next_count_follows(count: Int, wheels: Int) {
   if wheels > 0 { next_count_follows(count.floor_div(10), wheels - 1) }
 }
 
-// Only this wheel may have a sensor that's clearly wrong. It's -1 if none has.
+// Only this wheel may have a sensor that's clearly wrong. It's `no_wheel` if none has.
 spec fn is_wrong_only_on(views: [View], angles: [Int], bad: Int) -> Bool {
   views.size == angles.size
     and every wheel in 0..views.size { true_cost(views[wheel], angles[wheel]) <= Int(wheel == bad) }
 }
 
-// Only this wheel's view may fit a sector that it doesn't show. It's -1 if none may.
+// Only this wheel's view may fit a sector that it doesn't show. It's `no_wheel` if none may.
 spec fn is_loose_only_on(views: [View], angles: [Int], bad: Int) -> Bool {
   views.size == angles.size
     and every wheel in 0..views.size { pins_down(views[wheel], angles[wheel], Int(wheel == bad)) }
@@ -325,7 +328,7 @@ proof fn perfect_value_is_near(views: [View], angles: [Int], bad: Int, value: In
 // If no sensor is clearly wrong, only those two values can match best, so there's no distant tie.
 proof fn best_values_are_near(views: [View], angles: [Int], bad: Int) {
   require are_geared(angles), views.size >= 1
-  require is_wrong_only_on(views, angles, -1), is_loose_only_on(views, angles, bad)
+  require is_wrong_only_on(views, angles, no_wheel), is_loose_only_on(views, angles, bad)
 
   spec low = (first_sector(angles[0]) - Int(bad == 0)).floor_div(4)
   spec high = (last_sector(angles[0]) + Int(bad == 0)).floor_div(4)
@@ -334,14 +337,14 @@ proof fn best_values_are_near(views: [View], angles: [Int], bad: Int) {
       value == last_digits(low, views.size) or value == last_digits(high, views.size)
     }
   } by {
-    true_value_contradicts_only_bad(views, angles, -1)
+    true_value_contradicts_only_bad(views, angles, no_wheel)
     perfect_value_is_near(views, angles, bad, value)
   }
 }
 
 proof fn no_distant_tie(views: [View], angles: [Int], bad: Int) {
   require are_geared(angles), views.size >= 1
-  require is_wrong_only_on(views, angles, -1), is_loose_only_on(views, angles, bad)
+  require is_wrong_only_on(views, angles, no_wheel), is_loose_only_on(views, angles, bad)
   claim not is_ambiguous(views)
 
   low = (first_sector(angles[0]) - Int(bad == 0)).floor_div(4)
@@ -356,7 +359,7 @@ spec fn track_of(sensor: Sensor) -> Tracks {
   u8(1 << sensor)
 }
 
-// What all the views say, if only this wheel has a bad sensor. It's -1 if none has.
+// What all the views say, if only this wheel has a bad sensor. It's `no_wheel` if none has.
 proof fn wheels_are_seen(
   exposures: [Exposure],
   thresholds: Thresholds,
@@ -388,11 +391,9 @@ proof fn reading_is_within_a_count(views: [View], angles: [Int], bad: Wheel, val
   require is_wrong_only_on(views, angles, bad), is_loose_only_on(views, angles, bad)
 
   spec turn = value_count(views.size)
-  spec whole = angles[0].floor_div(100)
-  claim value == (whole - 1).floor_mod(turn)
-    or value == whole.floor_mod(turn)
-    or value == (whole + 1).floor_mod(turn)
+  claim is_within_a_count(value, angles[0], turn)
 
+  whole = angles[0].floor_div(100)
   last_digits_wrap(whole - 1, views.size)
   if misfit(views, value) == 0 {
     perfect_value_is_near(views, angles, bad, value)
@@ -411,40 +412,58 @@ proof fn reading_is_beside_the_truth(views: [View], angles: [Int], value: Int) {
   require matches_best(views, last_digits(count, views.size))
 
   spec turn = value_count(views.size)
-  spec whole = angles[0].floor_div(100)
-  claim value == (whole - 1).floor_mod(turn)
-    or value == whole.floor_mod(turn)
-    or value == (whole + 1).floor_mod(turn)
+  claim is_within_a_count(value, angles[0], turn)
 
+  whole = angles[0].floor_div(100)
   last_digits_wrap(whole - 1, views.size)
   last_digits_wrap(whole, views.size)
   last_digits_wrap(whole + 1, views.size)
   next_count_follows(count - 1, views.size)
 }
 
-proof fn unclear_is_not_wrong(exposure: Exposure, thresholds: Thresholds, angle: Int, bad: Sensor) {
+proof fn unclear_sensors_are_not_wrong(exposure: Exposure, thresholds: Thresholds, angle: Int) {
   require every sensor: Sensor {
-    sensor == bad or is_healthy(exposure, sensor, angle, thresholds)
+    is_unclear(exposure, sensor, thresholds) or is_healthy(exposure, sensor, angle, thresholds)
   }
-
-  require not exposure.sees_slot(bad, thresholds), not exposure.sees_disk(bad, thresholds)
 
   spec view = exposure.view(thresholds)
   claim true_cost(view, angle) == 0
 
-  view_agrees(exposure, thresholds, angle, track_of(bad))
   beam_has_one_edge(angle)
-  unclear_contradicts_nothing(
-    view,
-    slots_of(first_sector(angle)),
-    slots_of(last_sector(angle)),
-    bad,
-  )
 }
 
-proof fn unclear_contradicts_nothing(view: View, first: Tracks, last: Tracks, bad: Sensor) {
-  require agrees(view, first, last, track_of(bad)), (first ^ last).count_ones() <= 1
-  require not has_track(view.open, bad), not has_track(view.blocked, bad)
-  claim wrong_tracks(view, first).count_ones() == 0
-    or wrong_tracks(view, last).count_ones() == 0 by bits
+// A still meter is read, if no sensor is bad but one that gives no clear verdict.
+proof fn second_look_costs_nothing(
+  exposures: [Exposure],
+  second_look: Exposure,
+  thresholds: Thresholds,
+  angles: [Int],
+  wheel: Int,
+  sensor: Sensor,
+) {
+  require no_wheel <= wheel < exposures.size, 1 <= exposures.size <= max_wheels, are_geared(angles)
+  require are_healthy_but(wheel, sensor, exposures, angles, thresholds)
+  require are_healthy_but(wheel, sensor, [second_look], angles[..1], thresholds)
+  require wheel == no_wheel or is_unclear(exposures[wheel], sensor, thresholds)
+
+  claim decode_burst(exposures, second_look, thresholds) succeeds
+
+  views = views_of(exposures, thresholds)
+  wheels_are_seen(exposures, thresholds, angles, wheel, sensor)
+  if wheel != no_wheel {
+    unclear_sensors_are_not_wrong(exposures[wheel], thresholds, angles[wheel])
+  }
+
+  no_distant_tie(views, angles, wheel)
+  true_value_contradicts_only_bad(views, angles, no_wheel)
+  prove every value in 0..value_count(views.size) {
+    if matches_best(views, value) { misfit(views, value) == 0 }
+  }
+
+  // Only a sensor on an edge can flip, and a beam has one edge at most.
+  beam_has_one_edge(angles[0])
+  edges = slots_of(first_sector(angles[0])) ^ slots_of(last_sector(angles[0]))
+  prove every each: Sensor {
+    if flips(exposures[0], second_look, each, thresholds) { has_track(edges, each) }
+  }
 }

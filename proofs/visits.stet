@@ -6,17 +6,6 @@
 
 part of proved
 
-proof fn unclear_sensors_are_not_wrong(exposure: Exposure, thresholds: Thresholds, angle: Int) {
-  require every sensor: Sensor {
-    is_unclear(exposure, sensor, thresholds) or is_healthy(exposure, sensor, angle, thresholds)
-  }
-
-  spec view = exposure.view(thresholds)
-  claim true_cost(view, angle) == 0
-
-  beam_has_one_edge(angle)
-}
-
 proof fn truth_fits_the_rest(left_out: SensorSet, looks: Looks, angles: [Int]) {
   require are_geared(angles)
   require are_healthy_besides(left_out, looks.first(), angles, looks.thresholds)
@@ -32,7 +21,7 @@ proof fn truth_fits_the_rest(left_out: SensorSet, looks: Looks, angles: [Int]) {
     )
   }
 
-  true_value_contradicts_only_bad(views, angles, -1)
+  true_value_contradicts_only_bad(views, angles, no_wheel)
 }
 
 proof fn digits_repeat(views: [View], wheel: Int, count: Int, offset: Int) {
@@ -70,12 +59,9 @@ proof fn a_turn_later_fits_alike(views: [View], count: Int) {
 
 // With every bad sensor left out, a value fits, and it's within reach if the meter is.
 proof fn truth_is_within_reach(account: Account, left_out: SensorSet, looks: Looks, angles: [Int]) {
-  spec turn = full_turn(account.tally.wheels)
-
   require looks.wheels == account.tally.wheels, are_geared(angles)
   require are_healthy_besides(left_out, looks.first(), angles, looks.thresholds)
-  require account.is_within_reach(angles[0].floor_div(100).floor_mod(turn))
-  require account.is_within_reach(angles[0].ceil_div(100).floor_mod(turn))
+  require stands_within_reach(account, angles[0])
 
   spec views = looks.views_without(left_out)
   claim has_fit(views, looks.register()) and has_fit(views, account.reach())
@@ -95,7 +81,6 @@ proof fn only_bad_sensor_is_learned(
   wheel: Wheel,
   sensor: Sensor,
 ) {
-  spec turn = full_turn(account.tally.wheels)
   spec before = account.aside.sensors()
 
   require looks.wheels == account.tally.wheels, are_geared(angles)
@@ -105,8 +90,7 @@ proof fn only_bad_sensor_is_learned(
     angles,
     looks.thresholds,
   )
-  require account.is_within_reach(angles[0].floor_div(100).floor_mod(turn))
-  require account.is_within_reach(angles[0].ceil_div(100).floor_mod(turn))
+  require stands_within_reach(account, angles[0])
 
   spec evidence = Evidence { looks, reach: account.reach() }
   claim every w in 0..looks.wheels {
@@ -129,19 +113,18 @@ proof fn only_bad_sensor_is_learned(
 // The true value contradicts no sensor, so neither does the one that matches best.
 proof fn healthy_reading_fits(set_aside: SensorSet, looks: Looks, angles: [Int]) {
   require are_geared(angles), set_aside.is_empty()
-  require are_healthy_but(-1, 0, looks.first(), angles, looks.thresholds)
-  require are_healthy_but(-1, 0, [looks.second()], angles[..1], looks.thresholds)
+  require are_healthy(looks.first(), angles, looks.thresholds)
+  require is_healthy_look(looks.second(), angles[0], looks.thresholds)
 
   spec turn = full_turn(looks.wheels)
   spec views = looks.views_without(set_aside)
   claim looks.without(set_aside).decode() returns reading
     and misfit(views, reading.value) == 0
-    and (reading.value == angles[0].floor_div(100).floor_mod(turn)
-      or reading.value == angles[0].ceil_div(100).floor_mod(turn))
+    and is_just_before_or_after(reading.value, angles[0], turn)
 
   prove exposures_without(set_aside, looks.first()) == looks.first()
   turn_is_value_count(looks.wheels)
-  still_meter_is_always_read(looks.first(), looks.second(), looks.thresholds, angles, -1, 0)
+  still_meter_is_always_read(looks.first(), looks.second(), looks.thresholds, angles)
   healthy_meter_reads_right(looks.first(), looks.thresholds, angles)
   truth_fits_the_rest(set_aside, looks, angles)
   prove every value in 0..turn {
