@@ -28,9 +28,6 @@ pub fn Looks.without(self, left_out: SensorSet) -> Looks {
 
   var kept = self
   for wheel in 0..@wheels {
-    invariant kept.wheels == @wheels and kept.thresholds == @thresholds
-    invariant every lower in 0..wheel { kept.exposures[lower] == expected[lower] }
-
     kept.exposures[wheel] = leave_out(left_out, wheel, @exposures[wheel])
   }
 

@@ -416,8 +416,6 @@ proof fn reading_is_beside_the_truth(views: [View], angles: [Int], value: Int) {
 
   whole = angles[0].floor_div(100)
   last_digits_wrap(whole - 1, views.size)
-  last_digits_wrap(whole, views.size)
-  last_digits_wrap(whole + 1, views.size)
   next_count_follows(count - 1, views.size)
 }
 

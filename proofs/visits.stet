@@ -102,6 +102,7 @@ proof fn only_bad_sensor_is_learned(
   }
 
   if are_healthy_besides(before, looks.first(), angles, looks.thresholds) {
+    // The true value fits as it is, so no sensor is blamed.
     truth_is_within_reach(account, before, looks, angles)
   } else {
     truth_is_within_reach(account, before.with_sensor(wheel, sensor), looks, angles)
