@@ -41,7 +41,16 @@ Readings
 - When all nines and all zeros tie, the reading is all nines, which is the earlier of the two.
 - A value can be read up to about an eighth of a count early, since a digit's sector is centered on
   it.
-- If either look at the lowest wheel can't be decoded alone, its movement isn't clear of a carry.
+
+Movement
+- The lowest wheel has moved if two or more of its sensors clearly see a slot at one look and solid
+  disk at the other. The read is then refused as `moving`, with no suspects, ahead of any refusal of
+  `decode`'s.
+- Movement is let off if each look, decoded alone, reads from 1 to 7, and the second is no lower
+  than the first. The value and the suspects then come from the first look.
+- If a healthy meter that's creeping forward at some other value could have given the same levels,
+  the read is refused as `ambiguous`, with the reading's suspects. It isn't refused as `moving`,
+  since a still meter with one bad sensor can look the same.
 
 Suspects
 - If a read fails because a wheel shows no pattern or can't be sampled, all of that wheel's sensors
@@ -62,8 +71,14 @@ Accounts
 - A reading that doesn't fit is refused as `contradicted` even if it would add nothing.
 - A value that's one count behind the last counts as accepted, so the sum of the allowances starts
   again after it.
-- Sensors that are set aside don't count toward the movement that stops a visit from learning.
-- Several sensors can be taken back at one visit. Each is judged with the others still left out.
+- A visit learns from its first look, and only if its read gives a reading or `ambiguous`. It learns
+  nothing if the lowest wheel moved, even where the read lets that off and the visit bills. Sensors
+  that are set aside don't count toward movement.
+- A sensor is set aside if no value fits, within reach or not; with it left out too, some value
+  within reach fits, and that's true of no other sensor; and each such value ends in 1 to 7.
+- A sensor is taken back when it clearly sees what it missed, a slot or solid disk, and with it
+  counted again some value within reach fits. Several can be taken back at one visit, and each is
+  judged with the others still left out.
 - An entry is only refused as `half_a_turn` if there's no other reason to refuse it.
 - A saved account is refused if a tally couldn't open with its numbers, which includes a total over
   2^56. So is one whose allowances are negative or over half a turn, where their sum stops, or that
