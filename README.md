@@ -150,9 +150,9 @@ Link your firmware with meter_rt.o and libmeter.a, and define the five `meter_Op
 that meter.h declares. Those files need nothing else but `memset`, `memmove` and `memcmp`. To ship
 it, write `release` in place of `build`.
 
-On one desktop core, decoding nine wheels takes 0.4 to 2.5 µs. A visit works for about 10 µs after
-the power is off, or about 160 µs when it has to try leaving out each sensor. bench/main.stet times the
-decoding.
+On one desktop core, decoding nine wheels takes 0.4 to 2.5 µs. Once the power is off, a visit works
+for about 10 µs, or 160 µs when it has to try leaving out each sensor. To time the decoding, run
+`stet build bench/main.stet -o tmp/bench && tmp/bench`.
 
 ## What's proved
 These hold for one to nine wheels and any thresholds, and proved.stet states the main ones.
