@@ -39,7 +39,7 @@ fn sets_only_bad_aside(account: Account, meter: Meter) -> Bool {
 
 test "one more bad sensor never gets a healthy one set aside" (seed: u32) {
   var rng = random.new(seed)
-  for _ in 0..50 {
+  for _ in 0..80 {
     var meter = anywhere(edit rng)
     for _ in 0..rng.below(5) { break_a_sensor(edit rng, edit meter) }
     var account = account_for(edit rng, meter)
@@ -51,7 +51,7 @@ test "one more bad sensor never gets a healthy one set aside" (seed: u32) {
 
 test "with every bad sensor set aside, a meter is refused or read within a count" (seed: u32) {
   var rng = random.new(seed)
-  for _ in 0..50 {
+  for _ in 0..80 {
     var meter = anywhere(edit rng)
     for _ in 0..rng.below(2 * meter.wheels + 3) { break_a_sensor(edit rng, edit meter) }
     var account = account_for(edit rng, meter)
@@ -62,7 +62,7 @@ test "with every bad sensor set aside, a meter is refused or read within a count
 
 test "running water never gets a sensor of a healthy meter set aside" (seed: u32) {
   var rng = random.new(seed)
-  for _ in 0..100 {
+  for _ in 0..400 {
     var meter = anywhere(edit rng)
     meter.flow = rng.between(0, if rng.chance(0.5) { 4 } else { 8_00 / (3 * meter.wheels + 3) })
     var account = account_for(edit rng, meter)
@@ -73,7 +73,7 @@ test "running water never gets a sensor of a healthy meter set aside" (seed: u32
 
 test "fast or backward water sets no healthy sensor aside, unless it looks still" (seed: u32) {
   var rng = random.new(seed)
-  for _ in 0..300 {
+  for _ in 0..500 {
     var meter = anywhere(edit rng)
     samples = 3 * meter.wheels  // From one look at the lowest wheel to the next.
     most = [1_00, 9_00, 30_00][rng.below(3)] / samples
